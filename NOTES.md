@@ -1,0 +1,17 @@
+# Notes
+
+## Open questions about the spec
+- **What is a reload?** Telling a service to reload usually rereads its settings and keeps its libraries. So a reload replaces only the copies of the libraries that its record names, and one that names none changes nothing.
+- **Which wait does a rollback belong to?** Each stretch of time counts for what was missing then. After a rollback the wait for installation runs again, and the wait for a restart pauses. Neither starts over.
+- **What if the fix was installed before the advisory came out?** The wait for installation is zero, and the wait for a restart still runs from the installation.
+- **What if a package changes and a process starts at the same time?** The package change comes first, since installers restart services at once. That could hide a holdout, so the command warns of it.
+- **What do the inputs look like?** The spec gives no formats and no order of versions. README.md gives the formats, and versions are ordered as Debian orders them. One run covers one machine.
+
+## Rules that must always hold
+1. Installing, rolling back or removing a library never changes the copy that a running process holds.
+2. A forked child holds its parent's copies, whatever is on disk, until it starts a new program or reloads them.
+3. A reboot ends every earlier process, even without an exit record.
+4. Neither a service nor an advisory is called fixed while one of its processes holds an old copy, and every such process is listed as a holdout.
+5. A copy whose version the logs don't give is never taken for a fixed one.
+6. No time counts toward both waits, and no time that was spent waiting is left out.
+7. A line that can't be understood stops the report. It's never skipped.
