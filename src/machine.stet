@@ -1,0 +1,114 @@
+// Which copy of each library is on disk, and which copies each running process holds.
+import ./events { Event, Pid, Program }
+import ./version { Version }
+
+// A copy is `unknown` if it's from before the package logs first mention its library.
+pub type LibraryCopy = absent | unknown | known(Frozen<Version>)
+
+pub data Process {
+  program: Frozen<Program>,
+  named_service: Text?,
+  started: Moment,
+  copies: Map<Text, LibraryCopy>,
+}
+
+pub fn Process.service(self) -> Str {
+  if @named_service is some(name) { name } else { @program.name }
+}
+
+pub fn Process.copy_of(self, library: Str) -> LibraryCopy { @copies.get(library) else :absent }
+
+pub data Disk { copies: Map<Text, LibraryCopy> = Map() }
+
+pub fn Disk.copy_of(self, library: Str) -> LibraryCopy { @copies.get(library) else :unknown }
+
+pub data Machine { disk: Disk = Disk {}, processes: Map<Pid, Process> = Map() }
+
+// A process that isn't running forked or reloaded, so there's no telling what it holds.
+pub data NotRunning { pid: Pid }
+
+pub fn Machine.apply(edit self, at: Moment, event: Event) {
+  claim fails == (event is :fork(pid, _) | :reload(pid, _) and not (old @processes).has(pid))
+  claim if fails { identical(self, old self) }
+
+  // A package change reaches the disk, and no running process.
+  claim if event is :install(library, version) { @disk.copy_of(library) == :known(version) }
+  claim if event is :remove(library) { @disk.copy_of(library) == :absent }
+  claim if event is :install(library, _) | :remove(library) {
+    identical(@processes, old @processes) and every other: Text {
+      other == library or @disk.copy_of(other) == (old @disk).copy_of(other)
+    }
+  } else {
+    identical(@disk, old @disk)
+  }
+
+  // A new program holds what's on disk of its own libraries, and nothing from before.
+  claim if event is :start(pid, program, _) {
+    @processes.has(pid) and every library: Text {
+      @processes[pid].copy_of(library)
+        == if program.libraries.has(library) { @disk.copy_of(library) } else { :absent }
+    }
+  }
+
+  // A child holds its parent's copies, and belongs to its parent's service.
+  claim if succeeds and event is :fork(parent, child) {
+    @processes.has(child)
+      and @processes[child].copies == (old @processes)[parent].copies
+      and @processes[child].service() == (old @processes)[parent].service()
+  }
+
+  // A reload replaces just the copies that it names.
+  claim if succeeds and event is :reload(pid, libraries) {
+    @processes.has(pid) and every library: Text {
+      @processes[pid].copy_of(library)
+        == if libraries.has(library) {
+          @disk.copy_of(library)
+        } else {
+          (old @processes)[pid].copy_of(library)
+        }
+    }
+  }
+
+  // An exit ends its process, and a reboot ends them all.
+  claim if event is :exit(pid) { not @processes.has(pid) }
+  claim if event is :boot { @processes.is_empty() }
+
+  // What one process does never changes or ends another, such as its parent or its child.
+  claim if event.subject() is some(pid) {
+    every other: Pid {
+      other == pid or identical(@processes.get(other), (old @processes).get(other))
+    }
+  }
+
+  match event {
+    :install(library, version) => @disk.copies[library] = :known(version)
+    :remove(library) => @disk.copies[library] = :absent
+    :boot => @processes.clear()
+    :start(pid, program, service) => {
+      named_service = service else @processes.get(pid)?.named_service
+      var process = Process { program, named_service, started: at, copies: Map() }
+      process.load(program.libraries, @disk)
+      @processes[pid] = process
+    }
+    :fork(parent, child) => {
+      process = @processes.get(parent) else fail NotRunning { pid: parent }
+      @processes[child] = Process { ..process, started: at }
+    }
+    :reload(pid, libraries) => {
+      edit process = @processes.get(pid) else fail NotRunning { pid }
+      process.load(libraries, @disk)
+    }
+    :exit(pid) => @processes.swap_remove(pid)
+  }
+}
+
+fn Process.load(edit self, libraries: [Text], disk: Disk) {
+  for index, library in libraries {
+    invariant every name: Text {
+      @copy_of(name)
+        == if libraries[..index].has(name) { disk.copy_of(name) } else { (old self).copy_of(name) }
+    }
+
+    @copies[library] = disk.copy_of(library)
+  }
+}

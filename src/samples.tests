@@ -1,0 +1,21 @@
+// Short ways to write events, for the tests of several modules.
+import ./events { Event, Pid, Program }
+import ./version { Version }
+
+pub fn hour(count: Int) -> Moment { Moment.epoch() + count * 1h }
+
+pub fn version_of(text: Str) -> Frozen<Version> {
+  Frozen.of(Version.parse(text) else panic("the test's version is valid"))
+}
+
+pub fn install_ssl(text: Str) -> Event { :install("ssl", version_of(text)) }
+
+// Starts a program that uses ssl and zlib.
+pub fn start_server(pid: Pid, service: Text? = none) -> Event {
+  :start(pid, Frozen.of(Program { name: "server", libraries: ["ssl", "zlib"] }), service)
+}
+
+// Starts a program that uses no library.
+pub fn start_shell(pid: Pid) -> Event {
+  :start(pid, Frozen.of(Program { name: "shell", libraries: [] }), none)
+}
