@@ -1,0 +1,18 @@
+import ./machine { LibraryCopy }
+import ./version { Version }
+
+pub data Advisory { name: Text, published: Moment, library: Text, fixed_in: Version }
+
+pub fn Advisory.is_old(self, library_copy: LibraryCopy) -> Bool {
+  // A copy is only trusted if its version is known, and is the fix or a later one.
+  claim if not result {
+    library_copy is :absent
+      or (library_copy is :known(version) and not version.is_before(@fixed_in))
+  }
+
+  match library_copy {
+    :absent => false
+    :unknown => true
+    :known(version) => version.is_before(@fixed_in)
+  }
+}

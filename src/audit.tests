@@ -1,0 +1,41 @@
+import ./samples { hour, install_ssl, start_server, start_shell, version_of }
+
+// Replays events, each at its hour, for an advisory from hour 10 that ssl 2 fixes.
+fn watched(events: [(Int, Event)]) -> Watch {
+  var audit = Audit([
+    Advisory { name: "A", published: hour(10), library: "ssl", fixed_in: version_of("2").value },
+  ])
+  for (at, event) in events { audit.apply(hour(at), event) }
+  audit.watches[0]
+}
+
+// Process 1 of the service web holds ssl 1, and ssl 2 is installed at hour 12.
+fn patched_then(events: [(Int, Event)]) -> Watch {
+  watched([(0, install_ssl("1")), (1, start_server(1, "web")), (12, install_ssl("2"))][..] + events)
+}
+
+test "a service holds out until its last process with the old copy has gone" {
+  restarted = patched_then([(13, :fork(1, 2)), (14, :exit(1)), (14, start_server(3, "web"))])
+  expect restarted.phase() == :awaiting_restart and restarted.holders.service_of.keys() == [2]
+  expect restarted.holders.tallies["web"].processes == 1
+
+  last: Event = each(:exit(2), :boot, :reload(2, ["ssl"]), start_server(2), start_shell(2))
+  drained = patched_then([(13, :fork(1, 2)), (14, :exit(1)), (15, last)])
+  expect drained.phase() == :fixed and drained.holders.tallies["web"].processes == 0
+}
+
+test "a rollback reopens an advisory, unless it's to a version that has the fix" {
+  expect patched_then([(13, :boot), (14, install_ssl("1"))]).phase() == :awaiting_install
+  expect patched_then([(13, :boot), (14, install_ssl("3")), (15, install_ssl("2"))]).phase()
+    == :fixed
+}
+
+test "removing a library doesn't take it from a process" {
+  expect patched_then([(13, :remove("ssl"))]).phase() == :awaiting_restart
+  expect patched_then([(13, :remove("ssl")), (14, :exit(1))]).phase() == :fixed
+}
+
+test "a copy of unknown version counts as old" {
+  expect watched([]).phase() == :awaiting_install
+  expect watched([(0, start_server(1)), (12, install_ssl("2"))]).phase() == :awaiting_restart
+}
