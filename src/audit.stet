@@ -1,25 +1,40 @@
 // Replays events on a machine, and keeps a watch on each advisory in step with it.
+import time
 import ./advisory { Advisory }
 import ./events { Event }
 import ./machine { Machine }
 import ./watch { Watch, is_otherwise_unchanged }
 
-pub type Audit { pub readonly machine: Machine, pub readonly watches: List<Watch> }
+// This is before any time that an input can give.
+const beginning = Moment.from_ms(time.min_millis - 1)
+
+pub type Audit {
+  pub readonly now: Moment = beginning,
+  pub readonly machine: Machine,
+  pub readonly watches: List<Watch>,
+}
   claim every watch in @watches { watch.mirrors(@machine) }
 
 pub fn Audit.new(advisories: [Advisory]) -> Audit {
   Audit { machine: Machine {}, watches: advisories.map(advisory => Watch(advisory)) }
 }
 
-pub fn Audit.apply(edit self, at: Moment, event: Event) {
-  @machine.apply(at, event)
+pub fn Audit.advance(edit self, to: Moment) {
+  require to >= @now
+
+  for edit watch in @watches { watch.pass_time(@now, to) }
+  @now = to
+}
+
+pub fn Audit.apply(edit self, event: Event) {
+  @machine.apply(@now, event)
   prove is_otherwise_unchanged(event, old @machine, @machine)
   for index, edit watch in @watches {
     invariant every i in 0..@watches.size {
       if i < index { @watches[i].mirrors(@machine) } else { @watches[i].mirrors(old @machine) }
     }
 
-    watch.observe(event, @machine)
+    watch.observe(@now, event, @machine)
   }
 }
 

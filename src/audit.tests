@@ -1,11 +1,16 @@
 import ./samples { hour, install_ssl, start_server, start_shell, version_of }
 
-// Replays events, each at its hour, for an advisory from hour 10 that ssl 2 fixes.
+// Replays 100 hours, with each event at its hour, for an advisory from hour 10 that ssl 2 fixes.
 fn watched(events: [(Int, Event)]) -> Watch {
   var audit = Audit([
     Advisory { name: "A", published: hour(10), library: "ssl", fixed_in: version_of("2").value },
   ])
-  for (at, event) in events { audit.apply(hour(at), event) }
+  for (at, event) in events {
+    audit.advance(hour(at))
+    audit.apply(event)
+  }
+
+  audit.advance(hour(100))
   audit.watches[0]
 }
 
@@ -38,4 +43,39 @@ test "removing a library doesn't take it from a process" {
 test "a copy of unknown version counts as old" {
   expect watched([]).phase() == :awaiting_install
   expect watched([(0, start_server(1)), (12, install_ssl("2"))]).phase() == :awaiting_restart
+}
+
+fn Watch.waits(self) -> (Duration, Duration) { (@install_wait, @restart_wait) }
+
+fn Watch.wait_of(self, service: Str) -> Duration {
+  @holders.tallies[service].restart_wait(@restart_wait)
+}
+
+test "one wait runs from publication to installation, and the other from there to the last exit" {
+  watch = patched_then([(13, :fork(1, 2)), (14, :exit(1)), (20, :exit(2))])
+  expect watch.waits() == (2h, 8h) and watch.wait_of("web") == 8h
+  expect watch.holders.tallies["web"].last_release == hour(20)
+  expect watch.milestones.map(milestone => milestone.at) == [hour(12), hour(20)]
+}
+
+test "a wait that isn't over runs to the end" {
+  expect patched_then([]).waits() == (2h, 88h) and patched_then([]).wait_of("web") == 88h
+  expect watched([(0, install_ssl("1")), (1, start_server(1))]).waits() == (90h, 0s)
+}
+
+test "a rollback resumes the wait for installation, and pauses the wait for a restart" {
+  watch = patched_then([
+    (15, install_ssl("1")),
+    (16, start_server(2, "mail")),
+    (20, install_ssl("2")),
+    (21, :exit(1)),
+    (30, :boot),
+  ])
+  expect watch.waits() == (2h + 5h, 3h + 10h)
+  expect watch.wait_of("web") == 3h + 1h and watch.wait_of("mail") == 10h
+}
+
+test "a fix that's installed before its advisory only leaves the wait for a restart" {
+  watch = watched([(0, install_ssl("1")), (1, start_server(1)), (4, install_ssl("2")), (11, :boot)])
+  expect watch.waits() == (0s, 7h)
 }

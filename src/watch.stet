@@ -6,17 +6,48 @@ import ./machine { LibraryCopy, Machine }
 
 pub type Phase = awaiting_install | awaiting_restart | fixed
 
+// An event that moved an advisory into another phase.
+pub data Milestone { at: Moment, cause: Event, phase: Phase }
+
 pub type Watch {
   pub readonly advisory: Advisory,
   pub readonly is_old_on_disk: Bool = true,
   pub readonly holders: Holders,
+  pub readonly install_wait: Duration = 0s,
+  pub readonly restart_wait: Duration = 0s,
+  pub readonly milestones: List<Milestone> = [],
 }
+  claim @install_wait >= 0s and @restart_wait >= 0s
 
 pub fn Watch.new(advisory: Advisory) -> Watch { Watch { advisory, holders: Holders() } }
 
 pub fn Watch.phase(self) -> Phase {
   if @is_old_on_disk { return :awaiting_install }
   if @holders.service_of.is_empty() { :fixed } else { :awaiting_restart }
+}
+
+// Accounts for a stretch of time in which nothing happened.
+pub fn Watch.pass_time(edit self, from: Moment, to: Moment) {
+  require from <= to
+
+  // Each wait only grows while its own step is the one that's missing.
+  claim @install_wait == old @install_wait or (@is_old_on_disk and to > @advisory.published)
+  claim @restart_wait == old @restart_wait
+    or not (@is_old_on_disk or @holders.service_of.is_empty())
+
+  // No time counts twice, and none is left out while a published advisory is open.
+  spec with_all_of_it = old @install_wait + old @restart_wait + (to - from)
+  claim @install_wait + @restart_wait <= with_all_of_it
+  claim if @phase() != :fixed and from >= @advisory.published {
+    @install_wait + @restart_wait == with_all_of_it
+  }
+
+  published = @advisory.published
+  match @phase() {
+    :awaiting_install => @install_wait += max(to, published) - max(from, published)
+    :awaiting_restart => @restart_wait += to - from
+    :fixed => {}
+  }
 }
 
 // The watch knows of exactly the old copies that are on the machine, and whose they are.
@@ -45,22 +76,27 @@ pub spec fn is_otherwise_unchanged(event: Event, before: Machine, after: Machine
 }
 
 // Catches up with an event that the machine has just applied.
-pub fn Watch.observe(edit self, event: Event, machine: Machine) {
+pub fn Watch.observe(edit self, at: Moment, event: Event, machine: Machine) {
   claim every before: Machine {
     if (old self).mirrors(before) and is_otherwise_unchanged(event, before, machine) {
       @mirrors(machine)
     }
   }
 
+  earlier_phase = @phase()
   if event.subject() is some(pid) {
-    @holders.release(pid)
+    @holders.release(pid, at, @restart_wait)
     if machine.processes.get(pid) is some(process)
         and @advisory.is_old(process.copy_of(@advisory.library)) {
-      @holders.hold(pid, process.service())
+      @holders.hold(pid, process.service(), @restart_wait)
     }
   } else if event is :boot {
-    @holders.release_all()
+    @holders.release_all(at, @restart_wait)
   } else {
     @is_old_on_disk = @advisory.is_old(machine.disk.copy_of(@advisory.library))
+  }
+
+  if @phase() != earlier_phase {
+    @milestones.push(Milestone { at, cause: event, phase: @phase() })
   }
 }
