@@ -1,5 +1,6 @@
-// Short ways to write events, for the tests of several modules.
+// Short ways to write events and inputs, for the tests of several modules.
 import ./events { Event, Pid, Program }
+import ./input { BadLine, Source }
 import ./version { Version }
 
 pub fn hour(count: Int) -> Moment { Moment.epoch() + count * 1h }
@@ -18,4 +19,12 @@ pub fn start_server(pid: Pid, service: Text? = none) -> Event {
 // Starts a program that uses no library.
 pub fn start_shell(pid: Pid) -> Event {
   :start(pid, Frozen.of(Program { name: "shell", libraries: [] }), none)
+}
+
+pub fn source_of(contents: [u8]) -> Source { Source { name: "in", contents } }
+
+// The message for the line at which `read` stops.
+pub fn refusal<T>(read: fn() -> T fails BadLine) -> Text? {
+  _ = read() catch e { return "{e.place}: {e.reason}" }
+  none
 }

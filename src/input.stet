@@ -1,0 +1,47 @@
+// What the input files have in common: each is lines of words, with blank lines and # comments.
+import time
+import ./version { Version }
+
+pub data Source { name: Text, contents: List<u8> }
+pub data Place { file: Frozen<Text>, line: Int }
+
+pub Place is Shown {
+  fn text(self) -> Text { "{@file.value}:{@line}" }
+}
+
+// What's wrong with a line, before and after it's known which line that is.
+pub data Mistake { reason: Text }
+pub data BadLine { place: Place, reason: Text }
+
+pub fn Source.each_line(self, handle: fn(Place, [Str]) fails Mistake) {
+  file = Frozen.of(@name)
+  var number = 0
+  for line in (@contents.strip_prefix("\u{feff}") else @contents).split('\n') {
+    number += 1
+    place = Place { file, line: number }
+    trimmed = line.trim()
+    if trimmed.is_empty() or trimmed.starts_with("#") { continue }
+    handle(place, words_of(trimmed)) catch e { fail BadLine { place, reason: e.reason } }
+  }
+}
+
+fn words_of(line: [u8]) -> List<Str> {
+  text = line.utf8() else fail Mistake { reason: "the line isn't UTF-8" }
+  words = text.words().list()
+
+  // Names are printed in the report, where a control character could hide a holdout.
+  if words.any(word => word.chars.any(char => char.is_unsafe_to_print())) {
+    fail Mistake { reason: "the line has a control character" }
+  }
+
+  words
+}
+
+pub fn read_time(word: Str) -> Moment {
+  time.parse(word)
+    else fail Mistake { reason: "'{word}' isn't a time such as 2026-03-02T09:00:00Z" }
+}
+
+pub fn read_version(word: Str) -> Version {
+  Version.parse(word) else fail Mistake { reason: "'{word}' isn't a version such as 3.0.14-1" }
+}

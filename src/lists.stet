@@ -1,0 +1,41 @@
+// Reads the two inputs that aren't logs: the programs and the advisories.
+import ./advisory { Advisory }
+import ./events { Program }
+import ./input { Mistake, Source, read_time, read_version }
+
+pub type Programs = Map<Text, Frozen<Program>>
+
+// A program that has several lines uses the libraries of all of them.
+pub fn read_programs(source: Source) -> Programs {
+  var programs = Programs()
+  source.each_line((_, words) => {
+    name = words[0]
+    edit listed = programs.get_or_insert(name, Frozen.of(Program { name, libraries: [] }))
+    for library in words[1..] {
+      listed.edit_value(program => program.libraries.push(library))
+    }
+  })
+
+  programs
+}
+
+pub fn read_advisories(source: Source) -> List<Advisory> {
+  var advisories = Map<(Text, Text), Advisory>()
+  source.each_line((_, words) => {
+    [name, published, library, fixed_in] = words
+      else fail Mistake { reason: "expected NAME PUBLISHED LIBRARY FIXED_VERSION" }
+
+    advisory = Advisory {
+      name,
+      published: read_time(published),
+      library,
+      fixed_in: read_version(fixed_in),
+    }
+
+    if advisories.put((name, library), advisory) is not none {
+      fail Mistake { reason: "{name} already has a line for {library}" }
+    }
+  })
+
+  advisories.values()
+}
