@@ -1,0 +1,74 @@
+// Reads package logs and process logs.
+import ./events { Event, Pid, Program }
+import ./input { Mistake, Place, Source, read_time, read_version }
+import ./lists { Programs }
+
+pub data Record { at: Moment, event: Event, place: Place }
+
+pub fn read_package_log(source: Source) -> List<Record> {
+  var records = List<Record>()
+  source.each_line((place, words) => {
+    records.push(Record { at: read_time(words[0]), event: package_event(words[1..]), place })
+  })
+
+  records
+}
+
+pub fn read_process_log(source: Source, programs: Programs) -> List<Record> {
+  var records = List<Record>()
+  source.each_line((place, words) => {
+    at = read_time(words[0])
+    records.push(Record { at, event: process_event(words[1..], programs), place })
+  })
+
+  records
+}
+
+fn package_event(words: [Str]) -> Event {
+  match words {
+    ["install" | "upgrade" | "rollback", library, version] =>
+      :install(library, Frozen.of(read_version(version)))
+    ["remove", library] => :remove(library)
+    else => fail Mistake {
+      reason: "expected install, upgrade or rollback LIBRARY VERSION, or remove LIBRARY",
+    }
+  }
+}
+
+fn process_event(words: [Str], programs: Programs) -> Event {
+  match words {
+    ["reboot"] => :boot
+    ["start", pid, name] => :start(read_pid(pid), find_program(name, programs), none)
+    ["start", pid, name, service] => :start(read_pid(pid), find_program(name, programs), service)
+    ["fork", parent, child] => fork_event(read_pid(parent), read_pid(child))
+    ["reload", pid, ..] => :reload(read_pid(pid), words[2..].map(library => "{library}"))
+    ["exit", pid] => :exit(read_pid(pid))
+    else => fail Mistake { reason: "expected {expected_form(words.first())}" }
+  }
+}
+
+fn expected_form(verb: Str?) -> Str {
+  match verb {
+    some("reboot") => "nothing after reboot"
+    some("start") => "start PID PROGRAM [SERVICE]"
+    some("fork") => "fork PARENT CHILD"
+    some("reload") => "reload PID [LIBRARY...]"
+    some("exit") => "exit PID"
+    else => "start, fork, reload, exit or reboot"
+  }
+}
+
+fn fork_event(parent: Pid, child: Pid) -> Event {
+  if parent == child { fail Mistake { reason: "a process can't be its own child" } }
+  :fork(parent, child)
+}
+
+fn read_pid(word: Str) -> Pid {
+  if word.parse_digits(10) is some(number) and Pid.of(number) is some(pid) { return pid }
+  fail Mistake { reason: "'{word}' isn't a process id" }
+}
+
+// To guess that an unlisted program uses no library could hide a holdout.
+fn find_program(name: Str, programs: Programs) -> Frozen<Program> {
+  programs.get(name) else fail Mistake { reason: "{name} isn't in the list of programs" }
+}
