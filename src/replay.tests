@@ -1,0 +1,80 @@
+import ./events { Event }
+import ./samples { hour, install_ssl, refusal, start_server, version_of }
+
+fn records_of(events: [(Int, Event)]) -> List<Record> {
+  List.filled_by(events.size, index => Record {
+    at: hour(events[index].0),
+    event: events[index].1,
+    place: input.Place { file: Frozen.of("log"), line: index + 1 },
+  })
+}
+
+// ssl 1 is installed at hour 0, the advisory is from hour 10, and its fix is installed at hour 12.
+fn replayed(processes: [(Int, Event)], until: Moment? = none) -> Replay {
+  advisory = Advisory {
+    name: "A",
+    published: hour(10),
+    library: "ssl",
+    fixed_in: version_of("2").value,
+  }
+
+  Replay(
+    [advisory],
+    records_of([(0, install_ssl("1")), (12, install_ssl("2"))]),
+    records_of(processes),
+    until,
+  )
+}
+
+fn Replay.holdouts(self) -> List<Pid> { @audit.watches[0].holders.service_of.keys() }
+
+test "the logs are interleaved by time, and end at their last record" {
+  replay = replayed([(11, start_server(1)), (13, start_server(2))])
+  expect replay.holdouts() == [1] and replay.audit.now == hour(13) and replay.warnings.is_empty()
+}
+
+test "a replay can end before, at or after the last record" {
+  (end, waited, is_held) = each((11, 0s, true), (19, 7h, true), (20, 8h, false), (99, 8h, false))
+  replay = replayed([(1, start_server(1)), (20, :exit(1))], until: hour(end))
+  expect replay.audit.now == hour(end) and replay.audit.watches[0].restart_wait == waited
+  expect replay.holdouts().has(1) == is_held
+}
+
+test "a start that ties with an upgrade gets the new copy, with a warning" {
+  replay = replayed([(1, start_server(1)), (12, each(start_server(1), :reload(1, ["ssl"])))])
+  expect replay.holdouts().is_empty()
+  expect replay.warnings == [
+    "log:2: process 1 loads ssl in the second that it changed, and is taken to come after the change",
+  ]
+}
+
+test "process records that tie keep their order" {
+  expect replayed([
+    (1, start_server(1)),
+    (1, :boot),
+    (1, start_server(2)),
+    (1, :fork(2, 3)),
+    (1, :exit(2)),
+  ]).holdouts() == [3]
+}
+
+test "records that are out of order are sorted, with a warning" {
+  replay = replayed([(2, :fork(1, 2)), (1, start_server(1))])
+  expect replay.holdouts() == [1, 2]
+  expect replay.warnings == ["log:2: time goes backward here, so the records were sorted by time"]
+}
+
+test "a missing record is warned of if the rest still makes sense" {
+  replay =
+    replayed([(1, start_server(1)), (13, start_server(2)), (14, :fork(2, 1)), (15, :exit(9))])
+  expect replay.holdouts().is_empty() and replay.audit.watches[0].restart_wait == 2h
+  expect replay.warnings == [
+    "log:3: id 1 is reused, so its earlier process is taken to end here",
+    "log:4: process 9 exits, but wasn't known to be running",
+  ]
+}
+
+test "a fork by an unknown process is refused" {
+  expect refusal(() => replayed([(1, start_server(1)), (2, :boot), (3, :fork(1, 2))]))
+    == "log:3: process 1 isn't running, so the record of its start or fork is missing"
+}
