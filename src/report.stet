@@ -1,0 +1,129 @@
+// Writes an audit's findings for people to read.
+import time
+import unicode
+import ./audit { Audit }
+import ./events { Event }
+import ./holders { Tally }
+import ./machine { LibraryCopy, Machine }
+import ./watch { Phase, Watch }
+
+type Rows = List<List<Text>>
+
+pub fn advisory_report(audit: Audit) -> Text {
+  fixed = audit.watches.count(watch => watch.phase() == :fixed)
+  total = audit.watches.size.with_noun("advisory", "advisories")
+  var report = "Fixed as of {time_text(audit.now)}: {fixed} of {total}\n"
+  for watch in audit.watches {
+    report.add("\n{watch.advisory.name} ({watch.advisory.library}): {phase_text(watch.phase())}\n")
+    report.add(indented(summary_rows(watch, audit.machine)))
+    report.add(section(["WHEN", "EVENT", "RESULT"], milestone_rows(watch)))
+    report.add(section(["SERVICE", "WAIT FOR A RESTART", "STATE"], service_rows(watch)))
+    report.add(
+      section(
+        ["HOLDOUT", "SERVICE", "PROGRAM", "STARTED", "HOLDS"],
+        holdout_rows(watch, audit.machine),
+      )
+    )
+  }
+
+  report
+}
+
+fn summary_rows(watch: Watch, machine: Machine) -> Rows {
+  [
+    ["Published", time_text(watch.advisory.published)],
+    ["Fixed in", watch.advisory.fixed_in.text],
+    ["On disk", copy_text(machine.disk.copy_of(watch.advisory.library))],
+    ["Wait for installation", wait_text(watch.install_wait, watch.phase() == :awaiting_install)],
+    ["Wait for a restart", wait_text(watch.restart_wait, not watch.holders.service_of.is_empty())],
+  ]
+}
+
+fn milestone_rows(watch: Watch) -> Rows {
+  watch.milestones.map(milestone => [
+    time_text(milestone.at),
+    event_text(milestone.cause),
+    phase_text(milestone.phase),
+  ])
+}
+
+fn service_rows(watch: Watch) -> Rows {
+  watch.holders.tallies.keys().sorted().map(service => {
+    tally = watch.holders.tallies[service]
+    wait = wait_text(tally.restart_wait(watch.restart_wait), tally.processes > 0)
+    [service, wait, service_state(watch, tally)]
+  })
+}
+
+fn service_state(watch: Watch, tally: Tally) -> Text {
+  if tally.processes > 0 {
+    return "old copy in {tally.processes.with_noun("process", "processes")}"
+  }
+
+  if watch.is_old_on_disk { return "would load the old copy again" }
+  released = tally.last_release else panic("a tally with no processes has released one")
+  "fixed at {time_text(released)}"
+}
+
+fn holdout_rows(watch: Watch, machine: Machine) -> Rows {
+  watch.holders.service_of.keys().sorted().map(pid => {
+    process = machine.processes[pid]
+    held = copy_text(process.copy_of(watch.advisory.library))
+    ["{pid}", process.service(), process.program.name, time_text(process.started), held]
+  })
+}
+
+fn section(take heading: List<Text>, take rows: Rows) -> Text {
+  if rows.is_empty() { return "" }
+  rows.insert(0, heading)
+  "\n{indented(rows)}"
+}
+
+fn indented(rows: Rows) -> Text {
+  unicode.format_table(rows, []).lines().map(line => "  {line}\n").join("")
+}
+
+table phase_text(phase: Phase) -> Str {
+  :awaiting_install => "fix not installed"
+  :awaiting_restart => "patched but still running"
+  :fixed            => "fixed"
+}
+
+fn event_text(event: Event) -> Text {
+  match event {
+    :install(_, version) => "{version.text} installed"
+    :remove(_) => "library removed"
+    :boot => "reboot"
+    :start(pid, program, _) => "process {pid} started {program.name}"
+    :fork(parent, child) => "process {parent} forked {child}"
+    :reload(pid, _) => "process {pid} reloaded"
+    :exit(pid) => "process {pid} exited"
+  }
+}
+
+fn copy_text(library_copy: LibraryCopy) -> Text {
+  match library_copy {
+    :absent => "none"
+    :unknown => "unknown version"
+    :known(version) => version.text
+  }
+}
+
+fn time_text(moment: Moment) -> Text { "{time.Timestamp.of(moment)}" }
+
+fn wait_text(wait: Duration, is_unfinished: Bool) -> Text {
+  if is_unfinished { "{duration_text(wait)} so far" } else { duration_text(wait) }
+}
+
+fn duration_text(duration: Duration) -> Text {
+  if duration == 0s { return "0s" }
+  if duration < 1s { return "under 1s" }
+  seconds = duration.seconds()
+  parts = [
+    (seconds / 86_400, 'd'),
+    (seconds / 3600 % 24, 'h'),
+    (seconds / 60 % 60, 'm'),
+    (seconds % 60, 's'),
+  ]
+  parts.filter(((count, _)) => count > 0).map(((count, unit)) => "{count}{unit}").join(" ")
+}
