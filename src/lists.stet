@@ -39,3 +39,12 @@ pub fn read_advisories(source: Source) -> List<Advisory> {
 
   advisories.values()
 }
+
+// A library that the two lists spell differently would seem to have no holdouts.
+pub fn unused_library_warnings(advisories: [Advisory], programs: Programs) -> List<Text> {
+  var used = Set<Text>()
+  for _, program in programs { used.extend(program.libraries) }
+  advisories
+    .filter(advisory => not used.has(advisory.library))
+    .map(advisory => "no listed program uses {advisory.library}, which {advisory.name} is about")
+}

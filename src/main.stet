@@ -36,7 +36,12 @@ fn replay_files(options: Options) -> Replay {
 
   // A log that failed to export would otherwise look like a machine with no holdouts.
   if processes.is_empty() { fail NoProcessRecords {} }
-  Replay(advisories, packages, processes, options.at)
+  replay = Replay(advisories, packages, processes, options.at)
+  for warning in lists.unused_library_warnings(advisories, programs) + replay.warnings {
+    io.print_error("holdouts: warning: {warning}")
+  }
+
+  replay
 }
 
 fn report_error(exit_code: u8, message: Str) -> u8 {
@@ -53,7 +58,6 @@ fn main() -> u8 {
     })
   }
 
-  for warning in replay.warnings { io.print_error("holdouts: warning: {warning}") }
   io.with_stdout(add => add(report.advisory_report(replay.audit))) catch e {
     return report_error(3, "the report is incomplete: {e}")
   }

@@ -54,6 +54,18 @@ test "a warning goes to standard error, and the report is still made" with scena
   })
 }
 
+test "an advisory with a misspelled library is warned of, and isn't fixed" with scenarios {
+  with_example(() => {
+    write_file("advisories", "A 2026-03-02T09:00:00Z libsl3 3.0.14-1\n")
+    run = run_command(inputs)
+    expect run.exit_code == 1 and run.stdout.contains("On disk                unknown version\n")
+    expect run.stderr.lines() == [
+      "holdouts: warning: no listed program uses libsl3, which A is about",
+      "holdouts: warning: the package logs don't mention libsl3 before A was published, so it counts as old until they do",
+    ]
+  })
+}
+
 fn refused(message: Str) -> CommandResult {
   CommandResult { exit_code: 2, stderr: "holdouts: {message}\n" }
 }

@@ -9,6 +9,8 @@ pub type Replay {
   pub readonly audit: Audit,
   pub readonly warnings: List<Text>,
   last_change: Map<Text, Moment> = Map(),
+  // The advisories' libraries that no process has yet loaded at an unknown version.
+  never_unknown: Set<Text>,
 }
 
 // Plays the records up to and including `until`, or all of them if it's none.
@@ -19,7 +21,9 @@ pub fn Replay.new(
   until: Moment?,
 ) -> Replay {
   warnings = [disorder(packages), disorder(processes)].filter_map(warning => warning)
-  var replay = Replay { audit: Audit(advisories), warnings }
+    + advisories.filter_map(advisory => missing_baseline(advisory, packages))
+  never_unknown = Set.of(advisories.map(advisory => advisory.library))
+  var replay = Replay { audit: Audit(advisories), warnings, never_unknown }
   for record in merged(packages, processes) {
     if until is some(end) and record.at > end { break }
     replay.play(record)
@@ -46,11 +50,24 @@ fn disorder(records: [Record]) -> Text? {
   none
 }
 
+fn missing_baseline(advisory: Advisory, packages: [Record]) -> Text? {
+  for record in packages {
+    if record.at <= advisory.published
+        and record.event is :install(library, _) | :remove(library)
+        and library == advisory.library {
+      return none
+    }
+  }
+
+  "the package logs don't mention {advisory.library} before {advisory.name} was published, "
+    + "so it counts as old until they do"
+}
+
 fn Replay.play(edit self, record: Record) {
   match record.event {
     :install(library, _) | :remove(library) => @last_change[library] = record.at
-    :start(pid, program, _) => @warn_of_races(record, pid, program.libraries)
-    :reload(pid, libraries) => @warn_of_races(record, pid, libraries)
+    :start(pid, program, _) => @check_loads(record, pid, program.libraries)
+    :reload(pid, libraries) => @check_loads(record, pid, libraries)
     :fork(_, child) => if @audit.machine.processes.has(child) {
       @warnings.push(
         "{record.place}: id {child} is reused, so its earlier process is taken to end here"
@@ -71,14 +88,19 @@ fn Replay.play(edit self, record: Record) {
   }
 }
 
-// Many logs only give whole seconds, so within one they can't show which came first.
-fn Replay.warn_of_races(edit self, record: Record, pid: Pid, libraries: [Text]) {
+fn Replay.check_loads(edit self, record: Record, pid: Pid, libraries: [Text]) {
   for library in libraries {
-    if @last_change.get(library)?.seconds() == record.at.seconds() {
-      @warnings.push(
-        "{record.place}: process {pid} loads {library} in the second that it changed, "
-          + "and is taken to come after the change"
-      )
+    doubt = match @last_change.get(library) {
+      // Many logs only give whole seconds, so within one they can't show which came first.
+      some(changed) if changed.seconds() == record.at.seconds() =>
+        "in the second that it changed, and is taken to come after the change"
+      none if @never_unknown.has(library) => {
+        @never_unknown.swap_remove(library)
+        "before the package logs give its version, and all such copies count as old"
+      }
+      else => continue
     }
+
+    @warnings.push("{record.place}: process {pid} loads {library} {doubt}")
   }
 }

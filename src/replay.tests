@@ -78,3 +78,12 @@ test "a fork by an unknown process is refused" {
   expect refusal(() => replayed([(1, start_server(1)), (2, :boot), (3, :fork(1, 2))]))
     == "log:3: process 1 isn't running, so the record of its start or fork is missing"
 }
+
+test "copies from before the package logs count as old, with one warning" {
+  replay = replayed([(-2, start_server(1)), (-1, start_server(2))])
+  expect replay.holdouts() == [1, 2]
+  expect replay.warnings == [
+    "log:1: process 1 loads ssl before the package logs give its version, "
+      + "and all such copies count as old",
+  ]
+}
