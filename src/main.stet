@@ -16,6 +16,7 @@ data Options {
   packages: Logs,        // a package log; repeat for several, oldest first
   processes: Logs,       // a process log; repeat for several, oldest first
   at: Moment?,           // report as of this time, and not the last record's
+  copies: Bool,          // also list every copy that each running process holds
 }
 
 type Logs = List<cli.File> where it.size > 0
@@ -58,7 +59,10 @@ fn main() -> u8 {
     })
   }
 
-  io.with_stdout(add => add(report.advisory_report(replay.audit))) catch e {
+  io.with_stdout(add => {
+    add(report.advisory_report(replay.audit))
+    if options.copies { add(report.copies_report(replay.audit.machine)) }
+  }) catch e {
     return report_error(3, "the report is incomplete: {e}")
   }
 

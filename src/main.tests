@@ -43,6 +43,25 @@ test "later logs can fix everything, and --at looks back before them" with scena
   })
 }
 
+test "--copies lists what every process held at that time" with scenarios {
+  with_example(() => {
+    run = run_command("{inputs} --copies --at 2026-03-03T10:01:00Z")
+    expect run.stdout.cut_text("Copies held by ").1 == """
+      4 running processes
+
+        PID  SERVICE  PROGRAM  LIBRARY  HOLDS
+        400  web      nginx    libssl3  3.0.9-1
+        400  web      nginx    zlib1g   1:1.2.13-2
+        401  web      nginx    libssl3  3.0.9-1
+        401  web      nginx    zlib1g   1:1.2.13-2
+        410  ssh      sshd     libssl3  3.0.9-1
+        410  ssh      sshd     zlib1g   1:1.2.13-2
+        900  mail     postfix  libssl3  3.0.14-1
+
+      """
+  })
+}
+
 test "a warning goes to standard error, and the report is still made" with scenarios {
   with_example(() => {
     write_file("more", "2026-03-07T18:00:00Z exit 7\n")

@@ -29,6 +29,20 @@ pub fn advisory_report(audit: Audit) -> Text {
   report
 }
 
+pub fn copies_report(machine: Machine) -> Text {
+  var rows = Rows()
+  for pid in machine.processes.keys().sorted() {
+    process = machine.processes[pid]
+    for library in process.copies.keys().sorted() {
+      held = copy_text(process.copy_of(library))
+      rows.push(["{pid}", process.service(), process.program.name, library, held])
+    }
+  }
+
+  running = machine.processes.size.with_noun("running process", "running processes")
+  "\nCopies held by {running}\n" + section(["PID", "SERVICE", "PROGRAM", "LIBRARY", "HOLDS"], rows)
+}
+
 fn summary_rows(watch: Watch, machine: Machine) -> Rows {
   [
     ["Published", time_text(watch.advisory.published)],
