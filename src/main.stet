@@ -2,6 +2,7 @@
 import cli
 import io
 import system
+import tzdata
 import ./input { BadLine, Source }
 import ./lists
 import ./logs
@@ -15,13 +16,15 @@ data Options {
   programs: cli.File,    // lines of PROGRAM LIBRARY...
   packages: Logs,        // a package log; repeat for several, oldest first
   processes: Logs,       // a process log; repeat for several, oldest first
+  zone: ZoneName?,       // the time zone of a dpkg.log, such as UTC or Europe/Berlin
   at: Moment?,           // report as of this time, and not the last record's
   copies: Bool,          // also list every copy that each running process holds
 }
 
 type Logs = List<cli.File> where it.size > 0
+type ZoneName = Text where tzdata.load(it) is not none, "must be a time zone, such as Europe/Berlin"
 
-Options is cli.Cli { at as "--at TIME" }
+Options is cli.Cli { zone as "--zone NAME", at as "--at TIME" }
 
 data NoProcessRecords {}
 
@@ -32,7 +35,8 @@ fn read_source(file: cli.File) -> Source {
 fn replay_files(options: Options) -> Replay {
   advisories = lists.read_advisories(read_source(options.advisories))
   programs = lists.read_programs(read_source(options.programs))
-  packages = options.packages.flat_map(file => logs.read_package_log(read_source(file)))
+  dpkg_zone = options.zone.map(name => tzdata.load(name) else panic("a ZoneName names a zone"))
+  packages = options.packages.flat_map(file => logs.read_package_log(read_source(file), dpkg_zone))
   processes = options.processes.flat_map(file => logs.read_process_log(read_source(file), programs))
 
   // A log that failed to export would otherwise look like a machine with no holdouts.

@@ -85,6 +85,24 @@ test "an advisory with a misspelled library is warned of, and isn't fixed" with 
   })
 }
 
+test "a service that dpkg restarts while it configures the package gets the fix" with scenarios {
+  with_example(() => {
+    write_file(
+      "dpkg.log",
+      """
+        2026-03-08 01:00:00 upgrade libxml2 2.9.14-2 2.9.14-3
+        2026-03-08 01:00:00 status unpacked libxml2 2.9.14-3
+        2026-03-08 01:00:05 status installed libxml2 2.9.14-3
+        """,
+    )
+    write_file("more", "2026-03-08T00:00:0{each(2, 5)}Z start 7 indexer\n")
+    command = "{inputs} --packages dpkg.log --processes more"
+    run = run_command("{command} --zone Europe/Berlin")
+    expect run.stderr == "" and run.stdout.contains("ADV-103 (libxml2): fixed\n")
+    expect run_command("{command} --zone Mars").exit_code == 2
+  })
+}
+
 fn refused(message: Str) -> CommandResult {
   CommandResult { exit_code: 2, stderr: "holdouts: {message}\n" }
 }

@@ -4,6 +4,7 @@ import ./audit { Audit }
 import ./events { Pid }
 import ./input { BadLine }
 import ./logs { Record }
+import ./machine { LibraryCopy }
 
 pub type Replay {
   pub readonly audit: Audit,
@@ -65,7 +66,8 @@ fn missing_baseline(advisory: Advisory, packages: [Record]) -> Text? {
 
 fn Replay.play(edit self, record: Record) {
   match record.event {
-    :install(library, _) | :remove(library) => @last_change[library] = record.at
+    :install(library, version) => @note_change(record.at, library, :known(version))
+    :remove(library) => @note_change(record.at, library, :absent)
     :start(pid, program, _) => @check_loads(record, pid, program.libraries)
     :reload(pid, libraries) => @check_loads(record, pid, libraries)
     :fork(_, child) => if @audit.machine.processes.has(child) {
@@ -86,6 +88,11 @@ fn Replay.play(edit self, record: Record) {
       reason: "process {e.pid} isn't running, so the record of its start or fork is missing",
     }
   }
+}
+
+// dpkg repeats a version at each stage of its installation.
+fn Replay.note_change(edit self, at: Moment, library: Str, new_copy: LibraryCopy) {
+  if @audit.machine.disk.copy_of(library) != new_copy { @last_change[library] = at }
 }
 
 fn Replay.check_loads(edit self, record: Record, pid: Pid, libraries: [Text]) {

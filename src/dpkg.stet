@@ -1,0 +1,55 @@
+// Reads the lines of Debian's dpkg.log.
+//
+// Only its status lines are used, since an action such as an upgrade is logged even if it then
+// fails.
+import time
+import zone { LocalTime, Zone }
+import ./events { Event }
+import ./input { Mistake, read_version }
+
+// dpkg begins each line with a date and a time of day, and gives no zone.
+pub fn local_time(words: [Str]) -> LocalTime? {
+  [date, time_of_day, ..] = words else return none
+  LocalTime { date: try time.Date.parse(date), time: try time.TimeOfDay.parse(time_of_day) }
+}
+
+pub fn moment_of(local: LocalTime, log_zone: Zone?) -> Moment {
+  known_zone = log_zone
+    else fail Mistake { reason: "dpkg logs local times, so give its machine's --zone" }
+  :unique(moment) = known_zone.to_moment(local) else fail Mistake {
+    reason: "the clocks changed around this time, so write it with an offset, as in 2026-10-25T02:30:00+01:00",
+  }
+
+  if not time.min_millis <= moment.ms() <= time.max_millis {
+    fail Mistake { reason: "in UTC, this time is outside the years 0 to 9999" }
+  }
+
+  moment
+}
+
+// Takes the words after the time, and returns none if they don't say what's on disk.
+pub fn event_of(words: [Str]) -> Event? {
+  match words {
+    ["status", state, library, version] => status_event(state, library, version)
+    [
+      "install" | "upgrade" | "configure" | "trigproc" | "disappear" | "remove" | "purge",
+      _,
+      _,
+      _,
+    ] => none
+    ["startup" | "conffile", _, _, ..] => none
+    else => fail Mistake { reason: "this isn't a line that dpkg writes" }
+  }
+}
+
+// The new files are in place once they're unpacked, which is before the package's script restarts
+// its services.
+fn status_event(state: Str, library: Str, version: Str) -> Event? {
+  match state {
+    "unpacked" | "half-configured" | "triggers-awaited" | "triggers-pending" | "installed" =>
+      :install(library, Frozen.of(read_version(version)))
+    "config-files" | "not-installed" => :remove(library)
+    "half-installed" => none
+    else => fail Mistake { reason: "'{state}' isn't one of dpkg's states" }
+  }
+}

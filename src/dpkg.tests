@@ -1,0 +1,57 @@
+import tzdata
+import ./logs
+import ./samples { hour, install_ssl, refusal, source_of }
+
+fn read_in_berlin(log: Str) -> List<(Moment, Event)> {
+  records = logs.read_package_log(source_of(log), tzdata.load("Europe/Berlin"))
+  records.map(record => (record.at, record.event))
+}
+
+test "a version is on disk from its unpacking until its removal" {
+  log = """
+    1970-01-01 02:00:00 startup archives unpack
+    1970-01-01 02:00:00 upgrade ssl 1 2
+    1970-01-01 02:00:00 status half-configured ssl 1
+    1970-01-01 02:00:00 status half-installed ssl 1
+    1970-01-01 03:00:00 status unpacked ssl 2
+    1970-01-01 04:00:00 configure ssl 2 <none>
+    1970-01-01 04:00:00 conffile ssl.cnf keep
+    1970-01-01 04:00:00 status installed ssl 2
+    1970-01-01 05:00:00 remove ssl 2 <none>
+    1970-01-01 05:00:00 status config-files ssl 2
+    1970-01-01 06:00:00 status not-installed ssl <none>
+    """
+  expect read_in_berlin(log) == [
+    (hour(1), install_ssl("1")),
+    (hour(2), install_ssl("2")),
+    (hour(3), install_ssl("2")),
+    (hour(4), :remove("ssl")),
+    (hour(5), :remove("ssl")),
+  ]
+}
+
+test "an upgrade that fails installs nothing" {
+  log = "1970-01-01 02:00:00 upgrade ssl 1 2\n1970-01-01 02:00:00 status installed ssl 1"
+  expect read_in_berlin(log) == [(hour(1), install_ssl("1"))]
+}
+
+test "a local time is never guessed at" {
+  line = "2026-10-25 02:30:00 status installed ssl 1"
+  expect refusal(() => logs.read_package_log(source_of(line)))
+    == "in:1: dpkg logs local times, so give its machine's --zone"
+  expect refusal(() => read_in_berlin(line))?.starts_with("in:1: the clocks changed") == true
+  expect read_in_berlin(line.replace(" 02:30:00", "T02:30:00+01:00"))[0].0
+    == time.parse("2026-10-25T01:30:00Z")
+}
+
+test "a bad line is refused" {
+  (line, reason) = each(
+    ("2026-01-01 00:00:00 install ssl 2", "this isn't a line that dpkg writes"),
+    ("2026-01-01 00:00:00 status fine ssl 2", "'fine' isn't one of dpkg's states"),
+    (
+      "0000-01-01 00:00:00 status installed ssl 2",
+      "in UTC, this time is outside the years 0 to 9999",
+    ),
+  )
+  expect refusal(() => read_in_berlin(line)) == "in:1: {reason}"
+}
