@@ -12,7 +12,7 @@ type Rows = List<List<Text>>
 pub fn advisory_report(audit: Audit) -> Text {
   fixed = audit.watches.count(watch => watch.phase() == :fixed)
   total = audit.watches.size.with_noun("advisory", "advisories")
-  var report = "Fixed as of {time_text(audit.now)}: {fixed} of {total}\n"
+  var report = "Fixed as of {time_text(audit.now)}: {fixed.with_commas()} of {total}\n"
   for watch in audit.watches {
     report.add("\n{watch.advisory.name} ({watch.advisory.library}): {phase_text(watch.phase())}\n")
     report.add(indented(summary_rows(watch, audit.machine)))

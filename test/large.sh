@@ -1,0 +1,25 @@
+#!/bin/sh
+# Runs the built program on half a million records, which leave 100,000 holdouts until a reboot.
+set -e
+
+echo 'A 2026-01-02T00:00:00Z ssl 2' > advisories
+echo 'server ssl' > programs
+printf '%s\n' '2026-01-01T00:00:00Z install ssl 1' '2026-01-03T00:00:00Z upgrade ssl 2' > packages
+awk 'BEGIN {
+  print "2026-01-01T08:00:00Z start 1 server"
+  for (pid = 1; pid < 300000; pid++) {
+    print "2026-01-04T00:00:00Z fork", pid, pid + 1
+    if (pid <= 200000) print "2026-01-04T00:00:00Z exit", pid
+  }
+  print "2026-01-09T00:00:00Z reboot"
+}' > processes
+set -- --advisories advisories --programs programs --packages packages --processes processes
+
+code=0
+"$PROGRAM" "$@" --at 2026-01-05T00:00:00Z > out || code=$?
+test "$code" = 1
+grep -q 'server   2d so far           old copy in 100,000 processes' out
+test "$(grep -c '2026-01-04T00:00:00Z  1$' out)" = 100000
+
+"$PROGRAM" "$@" > out
+grep -q 'server   6d                  fixed at 2026-01-09T00:00:00Z' out
