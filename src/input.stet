@@ -27,7 +27,8 @@ pub fn Source.each_line(self, handle: fn(Place, [Str]) fails Mistake) {
 
 fn words_of(line: [u8]) -> List<Str> {
   text = line.utf8() else fail Mistake { reason: "the line isn't UTF-8" }
-  words = text.words().list()
+  var words = text.words().list()
+  if words.find_where(word => word.starts_with("#")) is some(comment) { words.truncate(comment) }
 
   // Names are printed in the report, where a control character could hide a holdout.
   if words.any(word => word.chars.any(char => char.is_unsafe_to_print())) {

@@ -31,3 +31,9 @@ test "a bad line is refused, with its place" {
   expect advisory_refusal([0xff]) == "in:1: the line isn't UTF-8"
   expect advisory_refusal("A\u{1b}[2J") == "in:1: the line has a control character"
 }
+
+test "any byte before a comment gives a name, a blank line or a refusal" {
+  line = concat([[u8(each(0..256))], each("", "# note", " # note")])
+  programs = read_programs(source_of(line)) catch _ { return }
+  expect programs.all((name, program) => not name.is_empty() and not program.libraries.has("#"))
+}

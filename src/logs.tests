@@ -24,6 +24,7 @@ test "each kind of process record is read" {
     ("start 1 server web", start_server(1, "web")),
     ("fork 1 2", :fork(1, 2)),
     ("reload 1", :reload(1, [])),
+    ("reload 1 # ssl stays loaded", :reload(1, [])),
     ("reload 1 ssl zlib", :reload(1, ["ssl", "zlib"])),
     ("exit 1", :exit(1)),
   ]
