@@ -15,3 +15,17 @@
 5. A copy whose version the logs don't give is never taken for a fixed one.
 6. No time counts toward both waits, and no time that was spent waiting is left out.
 7. A line that can't be understood stops the report. It's never skipped.
+
+## Other rules
+- A start that names no service keeps the one that was named for that process or inherited by it. If none was, the service is the program's name.
+- A report lists each service that ever held an old copy. While the copy on disk is old, none of them is called fixed.
+- Removing a library ends the wait for installation, as a fix would. A program that starts while it's removed holds no copy of it.
+- An advisory may have a line for each of several libraries, and each line is reported and counted by itself. Two lines for the same library are refused.
+- An advisory that's published after the report's time is still reported, with no wait for installation yet.
+- A program that has several lines uses the libraries of all of them. A reload may name a library that isn't among them.
+- Process records with the same time keep their order. Records that are out of order are sorted, with a warning.
+- A fork or a reload by a process that isn't running is refused, and so are process logs with no records.
+- An exit by a process that isn't running only gets a warning. So does a fork that reuses a running process's id, which ends that process.
+- In a dpkg.log, a version is on disk from when it's unpacked. A local time that a clock change repeats or skips is refused, until it's rewritten with an offset.
+- A name with a control character is refused.
+- Waits are measured in microseconds, and printed in whole seconds, rounded down.
