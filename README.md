@@ -64,8 +64,8 @@ Proved, for any sequence of events once they've been read and put in order:
 - A forked child gets its parent's copies and service. A new program gets what's on disk, and a reload replaces just the copies that it names.
 - An exit ends its process, and a reboot ends them all.
 - An advisory's holdouts are exactly the running processes with an old copy. It counts as fixed exactly when there are none and the copy on disk isn't old. A service's count of holdouts is never zero while it has one.
-- A copy of unknown version always counts as old.
-- A stretch of time that's added to the waits goes only to the wait whose step is missing. If the advisory is published and isn't fixed, all of that stretch is added.
+- A copy of unknown version always counts as old, and a copy of the fixed version never does.
+- A stretch of time that's added to the waits goes only to the wait whose step is missing. If the advisory was already published and isn't fixed, all of that stretch is added.
 
 Only tested: reading the files and refusing bad lines, the order of versions (and so which known copies are old), merging the logs and feeding in their events and the time between them, each service's own wait, the warnings, the printed report and the exit codes. The holdouts and all the waits are also compared with a slow model, on generated histories.
 

@@ -10,6 +10,10 @@ pub fn Advisory.is_old(self, library_copy: LibraryCopy) -> Bool {
       or (library_copy is :known(version) and not version.is_before(@fixed_in))
   }
 
+  // Nobody is blamed for holding the fix itself, or for a library that they don't hold.
+  claim if library_copy is :known(version) and version.value == @fixed_in { not result }
+  claim if library_copy is :absent { not result }
+
   match library_copy {
     :absent => false
     :unknown => true
