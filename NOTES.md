@@ -4,6 +4,7 @@
 - **What is a reload?** Telling a service to reload usually rereads its settings and keeps its libraries. So a reload replaces only the copies of the libraries that its record names, and one that names none changes nothing.
 - **Which wait does a rollback belong to?** Each stretch of time counts for what was missing then. After a rollback the wait for installation runs again, and the wait for a restart pauses. Neither starts over.
 - **What if the fix was installed before the advisory came out?** The wait for installation is zero, and the wait for a restart still runs from the installation.
+- **When was a service fixed, if it stopped before the fix was installed?** At the installation, since until then it would have loaded the old copy again. "Fixed at" is the time since which neither the disk nor any of its processes has had an old copy, so a rollback and a new installation move it too.
 - **What if a package changes and a process starts at the same time?** The package change comes first, since installers restart services at once. That could hide a holdout, so the command warns of it.
 - **What do the inputs look like?** The spec gives no formats and no order of versions. README.md gives the formats, and versions are ordered as Debian orders them. One run covers one machine.
 

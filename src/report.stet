@@ -74,9 +74,9 @@ fn service_state(watch: Watch, tally: Tally) -> Text {
     return "old copy in {tally.processes.with_noun("process", "processes")}"
   }
 
-  if watch.is_old_on_disk { return "would load the old copy again" }
+  patched = watch.patched_at else return "would load the old copy again"
   released = tally.last_release else panic("a tally with no processes has released one")
-  "fixed at {time_text(released)}"
+  "fixed at {time_text(max(released, patched))}"
 }
 
 fn holdout_rows(watch: Watch, machine: Machine) -> Rows {

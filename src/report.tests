@@ -54,6 +54,19 @@ test "a stopped service isn't called fixed while the old copy is on disk" {
   expect report.ends_with("server   0s                  would load the old copy again\n")
 }
 
+test "a service is never said to have been fixed at a time when the old copy was on disk" {
+  stopped_first = [install_ssl("1"), start_server(1), :exit(1), install_ssl("2")]
+  cases: List<(List<Event>, Str)> = [
+    ([], "03:00"),
+    ([install_ssl("3")], "03:00"),
+    ([install_ssl("1"), install_ssl("2")], "05:00"),
+  ]
+  for (later, fixed_at) in cases {
+    report = advisory_report(audited(stopped_first[..] + later))
+    expect report.ends_with("fixed at 1970-01-01T{fixed_at}:00Z\n")
+  }
+}
+
 test "a wait is written in whole seconds, without its empty units" {
   expect duration_text(0s) == "0s" and duration_text(999ms) == "under 1s"
   expect duration_text(24h - 1ms) == "23h 59m 59s" and duration_text(400 * 24h + 1m) == "400d 1m"

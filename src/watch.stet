@@ -11,7 +11,8 @@ pub data Milestone { at: Moment, cause: Event, phase: Phase }
 
 pub type Watch {
   pub readonly advisory: Advisory,
-  pub readonly is_old_on_disk: Bool = true,
+  // When the old copy last left the disk. It's none while the copy on disk is old.
+  pub readonly patched_at: Moment? = none,
   pub readonly holders: Holders,
   pub readonly install_wait: Duration = 0s,
   pub readonly restart_wait: Duration = 0s,
@@ -21,8 +22,10 @@ pub type Watch {
 
 pub fn Watch.new(advisory: Advisory) -> Watch { Watch { advisory, holders: Holders() } }
 
+pub fn Watch.is_old_on_disk(self) -> Bool { @patched_at is none }
+
 pub fn Watch.phase(self) -> Phase {
-  if @is_old_on_disk { return :awaiting_install }
+  if @is_old_on_disk() { return :awaiting_install }
   if @holders.service_of.is_empty() { :fixed } else { :awaiting_restart }
 }
 
@@ -31,9 +34,9 @@ pub fn Watch.pass_time(edit self, from: Moment, to: Moment) {
   require from <= to
 
   // Each wait only grows while its own step is the one that's missing.
-  claim @install_wait == old @install_wait or (@is_old_on_disk and to > @advisory.published)
+  claim @install_wait == old @install_wait or (@is_old_on_disk() and to > @advisory.published)
   claim @restart_wait == old @restart_wait
-    or not (@is_old_on_disk or @holders.service_of.is_empty())
+    or not (@is_old_on_disk() or @holders.service_of.is_empty())
 
   // No time counts twice, and none is left out while a published advisory is open.
   spec with_all_of_it = old @install_wait + old @restart_wait + (to - from)
@@ -52,14 +55,15 @@ pub fn Watch.pass_time(edit self, from: Moment, to: Moment) {
 
 // The watch knows of exactly the old copies that are on the machine, and whose they are.
 pub spec fn Watch.mirrors(self, machine: Machine) -> Bool {
-  @is_old_on_disk == @advisory.is_old(machine.disk.copy_of(@advisory.library)) and every pid: Pid {
-    if machine.processes.get(pid) is some(process)
-        and @advisory.is_old(process.copy_of(@advisory.library)) {
-      @holders.service_of.get(pid) is some(service) and service == process.service()
-    } else {
-      not @holders.service_of.has(pid)
+  @is_old_on_disk() == @advisory.is_old(machine.disk.copy_of(@advisory.library))
+    and every pid: Pid {
+      if machine.processes.get(pid) is some(process)
+          and @advisory.is_old(process.copy_of(@advisory.library)) {
+        @holders.service_of.get(pid) is some(service) and service == process.service()
+      } else {
+        not @holders.service_of.has(pid)
+      }
     }
-  }
 }
 
 // The part of the machine that `observe` doesn't look at after this event is as it was.
@@ -92,8 +96,10 @@ pub fn Watch.observe(edit self, at: Moment, event: Event, machine: Machine) {
     }
   } else if event is :boot {
     @holders.release_all(at, @restart_wait)
-  } else {
-    @is_old_on_disk = @advisory.is_old(machine.disk.copy_of(@advisory.library))
+  } else if @advisory.is_old(machine.disk.copy_of(@advisory.library)) {
+    @patched_at = none
+  } else if @is_old_on_disk() {
+    @patched_at = at
   }
 
   if @phase() != earlier_phase {
