@@ -2,6 +2,7 @@
 import cli
 import io
 import system
+import time
 import tzdata
 import ./input { BadLine, Source }
 import ./lists
@@ -17,12 +18,15 @@ data Options {
   packages: Logs,        // a package log; repeat for several, oldest first
   processes: Logs,       // a process log; repeat for several, oldest first
   zone: ZoneName?,       // the time zone of a dpkg.log, such as UTC or Europe/Berlin
-  at: Moment?,           // report as of this time, and not the last record's
+  at: ReportTime?,       // report as of this time, and not the last record's
   copies: Bool,          // also list every copy that each running process holds
 }
 
 type Logs = List<cli.File> where it.size > 0
 type ZoneName = Text where tzdata.load(it) is not none, "must be a time zone, such as Europe/Berlin"
+
+type ReportTime = Moment
+  where time.min_millis <= it.ms() <= time.max_millis, "must be in the years 0 to 9999, in UTC"
 
 Options is cli.Cli { zone as "--zone NAME", at as "--at TIME" }
 

@@ -121,6 +121,21 @@ test "bad input gives no report, and exits with 2" with scenarios {
   })
 }
 
+test "--at takes the same range of times as the logs do" with scenarios {
+  with_example(() => {
+    for at in ["0000-01-01T00:00:00Z", "9999-12-31T23:59:59.999999Z"] {
+      expect run_command("{inputs} --at {at}").stdout.starts_with("Fixed as of {at}: ")
+    }
+
+    for at in [
+      "0000-01-01T00:00:00+23:59", "0000-01-01T00:00:59.9999+00:01", "9999-12-31T23:59:59-23:59",
+    ] {
+      expect run_command("{inputs} --at {at}")
+        == refused("--at: must be in the years 0 to 9999, in UTC (see --help)")
+    }
+  })
+}
+
 test "a reader that goes away ends the tool with 141" with scenarios {
   with_example(() => {
     process = start_command(inputs)
