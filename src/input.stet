@@ -20,6 +20,12 @@ pub fn Source.each_line(self, handle: fn(Place, [Str]) fails Mistake) {
     number += 1
     place = Place { file, line: number }
     trimmed = line.trim()
+
+    // In a file whose lines end in a bare CR, one comment would hide all the lines after it.
+    if trimmed.has('\r') {
+      fail BadLine { place, reason: "lines must end in LF or CR LF, not CR" }
+    }
+
     if trimmed.is_empty() or trimmed.starts_with("#") { continue }
     handle(place, words_of(trimmed)) catch e { fail BadLine { place, reason: e.reason } }
   }

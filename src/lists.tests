@@ -32,6 +32,12 @@ test "a bad line is refused, with its place" {
   expect advisory_refusal("A\u{1b}[2J") == "in:1: the line has a control character"
 }
 
+test "a line that follows a bare carriage return isn't lost in a comment or the line before" {
+  refused = "in:1: lines must end in LF or CR LF, not CR"
+  expect advisory_refusal("# note\rA 2026-01-01T00:00:00Z ssl 2\r") == refused
+  expect refusal(() => read_programs(source_of("web zlib\rmail ssl\r"))) == refused
+}
+
 test "any byte before a comment gives a name, a blank line or a refusal" {
   line = concat([[u8(each(0..256))], each("", "# note", " # note")])
   programs = read_programs(source_of(line)) catch _ { return }
