@@ -18,6 +18,13 @@ pub fn Process.service(self) -> Str {
 
 pub fn Process.copy_of(self, library: Str) -> LibraryCopy { @copies.get(library) else :absent }
 
+// Both run the same program in the same service, and would keep the same one through a start.
+pub spec fn Process.has_role_of(self, other: Process) -> Bool {
+  @program == other.program
+    and @service() == other.service()
+    and @named_service == other.named_service
+}
+
 pub data Disk { copies: Map<Text, LibraryCopy> = Map() }
 
 pub fn Disk.copy_of(self, library: Str) -> LibraryCopy { @copies.get(library) else :unknown }
@@ -50,11 +57,22 @@ pub fn Machine.apply(edit self, at: Moment, event: Event) {
     }
   }
 
+  // It belongs to the service that the start names, or else to the one that was already named for
+  // the process. If there's neither, it goes by the program's name, but only until its next start.
+  claim if event is :start(pid, program, service) {
+    @processes.get(pid) is some(process)
+      and process.program == program
+      and process.started == at
+      and process.named_service == (service else (old @processes).get(pid)?.named_service)
+      and process.service() == (process.named_service else program.name)
+  }
+
   // A child holds its parent's copies, and belongs to its parent's service.
   claim if succeeds and event is :fork(parent, child) {
     @processes.has(child)
       and @processes[child].copies == (old @processes)[parent].copies
-      and @processes[child].service() == (old @processes)[parent].service()
+      and @processes[child].has_role_of((old @processes)[parent])
+      and @processes[child].started == at
   }
 
   // A reload replaces just the copies that it names.
@@ -67,6 +85,12 @@ pub fn Machine.apply(edit self, at: Moment, event: Event) {
           (old @processes)[pid].copy_of(library)
         }
     }
+  }
+
+  // A reload never moves a process to another service.
+  claim if succeeds and event is :reload(pid, _) {
+    @processes[pid].has_role_of((old @processes)[pid])
+      and @processes[pid].started == (old @processes)[pid].started
   }
 
   // An exit ends its process, and a reboot ends them all.
