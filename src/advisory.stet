@@ -10,8 +10,11 @@ pub fn Advisory.is_old(self, library_copy: LibraryCopy) -> Bool {
       or (library_copy is :known(version) and not version.is_before(@fixed_in))
   }
 
-  // Nobody is blamed for holding the fix itself, or for a library that they don't hold.
+  // Nobody is blamed for holding the fix, however it's spelled, or a later version, or for a
+  // library that they don't hold.
   claim if library_copy is :known(version) and version.value == @fixed_in { not result }
+  claim if library_copy is :known(version) and @fixed_in.is_before(version) { not result }
+  claim if library_copy is :known(version) and result { version.is_before(@fixed_in) }
   claim if library_copy is :absent { not result }
 
   match library_copy {
@@ -19,4 +22,15 @@ pub fn Advisory.is_old(self, library_copy: LibraryCopy) -> Bool {
     :unknown => true
     :known(version) => version.is_before(@fixed_in)
   }
+}
+
+// An upgrade never turns a fixed copy into an old one, and a rollback never fixes an old one.
+pub proof fn upgrades_keep_a_fix(
+  advisory: Advisory,
+  earlier: Frozen<Version>,
+  later: Frozen<Version>,
+) {
+  require not later.is_before(earlier)
+
+  claim if advisory.is_old(:known(later)) { advisory.is_old(:known(earlier)) }
 }

@@ -75,3 +75,20 @@ test "keys order versions as a direct comparison does" (
   b = spelled(shared[..] + right[..])
   expect parsed(a).is_before(parsed(b)) == model_is_before(a, b)
 }
+
+test "the epoch decides first, then the upstream version, and then the revision" {
+  var versions = List<((Int, Int, Int), Version)>()
+  for i, epoch in ["", "2:", "10:"] {
+    for j, upstream in ["1~", "1", "1a", "1.0", "1.0.0", "10"] {
+      for k, revision in ["-~", "-0~", "", "-1~", "-1", "-1.1", "-10", "-a"] {
+        versions.push(((i, j, k), parsed("{epoch}{upstream}{revision}")))
+      }
+    }
+  }
+
+  for (left_ranks, left) in versions {
+    for (right_ranks, right) in versions {
+      expect left.is_before(right) == (left_ranks < right_ranks)
+    }
+  }
+}
