@@ -1,4 +1,4 @@
-import ./machine { LibraryCopy }
+import ./machine { LibraryCopy, Machine }
 import ./version { Version }
 
 pub data Advisory { name: Text, published: Moment, library: Text, fixed_in: Version }
@@ -22,6 +22,19 @@ pub fn Advisory.is_old(self, library_copy: LibraryCopy) -> Bool {
     :unknown => true
     :known(version) => version.is_before(@fixed_in)
   }
+}
+
+pub spec fn Advisory.is_old_on_disk(self, machine: Machine) -> Bool {
+  @is_old(machine.disk.copy_of(@library))
+}
+
+pub spec fn Advisory.is_old_in_memory(self, machine: Machine) -> Bool {
+  any _, process in machine.processes { @is_old(process.copy_of(@library)) }
+}
+
+// How much of a stretch of time comes after publication.
+pub spec fn Advisory.time_public(self, from: Moment, to: Moment) -> Duration {
+  if to <= @published { 0s } else if from < @published { to - @published } else { to - from }
 }
 
 // An upgrade never turns a fixed copy into an old one, and a rollback never fixes an old one.

@@ -14,19 +14,59 @@ pub type Audit {
   pub readonly watches: List<Watch>,
 }
   claim every watch in @watches { watch.mirrors(@machine) }
+  // The waits fit in the time that has passed, so none can reach the limit of a Duration.
+  claim every watch in @watches {
+    watch.install_wait.micros() + watch.restart_wait.micros() <= (@now - beginning).micros()
+  }
+  // No advisory is ever dropped or replaced.
+  claim every method {
+    @watches.size == old @watches.size
+      and every i, watch in @watches { watch.advisory == (old @watches)[i].advisory }
+  }
 
 pub fn Audit.new(advisories: [Advisory]) -> Audit {
+  // Each advisory has a watch, whose waits begin at zero.
+  claim result.watches.size == advisories.size and every i, watch in result.watches {
+    watch.advisory == advisories[i] and watch.install_wait == 0s and watch.restart_wait == 0s
+  }
+
+  // At first nothing runs, and no library's version is known.
+  claim result.machine.processes.is_empty()
+  claim every library: Text { result.machine.disk.copy_of(library) == :unknown }
+
   Audit { machine: Machine {}, watches: advisories.map(advisory => Watch(advisory)) }
 }
 
 pub fn Audit.advance(edit self, to: Moment) {
   require to >= @now
 
+  // Every advisory gets the whole stretch, in the wait whose step is missing, and in no other.
+  spec stretch = to - old @now
+  claim every i, watch in @watches {
+    was = (old @watches)[i]
+    if watch.advisory.is_old_on_disk(@machine) {
+      watch.install_wait - was.install_wait == watch.advisory.time_public(old @now, to)
+        and watch.restart_wait == was.restart_wait
+    } else {
+      watch.install_wait == was.install_wait
+        and watch.restart_wait - was.restart_wait
+          == if watch.advisory.is_old_in_memory(@machine) { stretch } else { 0s }
+    }
+  }
+
+  // Time alone changes nothing else.
+  claim @now == to and identical(@machine, old @machine)
+  claim every i, watch in @watches { watch.is_same_but_for_waits((old @watches)[i]) }
+
   for edit watch in @watches { watch.pass_time(@now, to) }
   @now = to
 }
 
 pub fn Audit.apply(edit self, event: Event) {
+  // An event takes no time, so it leaves every wait as it was.
+  claim @now == old @now
+  claim every i, watch in @watches { watch.has_waits_of((old @watches)[i]) }
+
   @machine.apply(@now, event)
   prove is_otherwise_unchanged(event, old @machine, @machine)
   for index, edit watch in @watches {

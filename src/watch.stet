@@ -45,12 +45,32 @@ pub fn Watch.pass_time(edit self, from: Moment, to: Moment) {
     @install_wait + @restart_wait == with_all_of_it
   }
 
+  // That holds before publication too, except that nobody waits to install a fix until then.
+  claim if @is_old_on_disk() {
+    @install_wait == old @install_wait + @advisory.time_public(from, to)
+  } else if not @holders.service_of.is_empty() {
+    @restart_wait == old @restart_wait + (to - from)
+  }
+
+  claim @is_same_but_for_waits(old self)
+
   published = @advisory.published
   match @phase() {
     :awaiting_install => @install_wait += max(to, published) - max(from, published)
     :awaiting_restart => @restart_wait += to - from
     :fixed => {}
   }
+}
+
+pub spec fn Watch.has_waits_of(self, other: Watch) -> Bool {
+  @install_wait == other.install_wait and @restart_wait == other.restart_wait
+}
+
+pub spec fn Watch.is_same_but_for_waits(self, other: Watch) -> Bool {
+  @advisory == other.advisory
+    and @patched_at == other.patched_at
+    and identical(@holders, other.holders)
+    and @milestones == other.milestones
 }
 
 // The watch knows of exactly the old copies that are on the machine, and whose they are.
