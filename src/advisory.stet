@@ -32,6 +32,12 @@ pub spec fn Advisory.is_old_in_memory(self, machine: Machine) -> Bool {
   any _, process in machine.processes { @is_old(process.copy_of(@library)) }
 }
 
+pub spec fn Advisory.is_old_in_service(self, machine: Machine, service: Str) -> Bool {
+  any _, process in machine.processes {
+    process.service() == service and @is_old(process.copy_of(@library))
+  }
+}
+
 // How much of a stretch of time comes after publication.
 pub spec fn Advisory.time_public(self, from: Moment, to: Moment) -> Duration {
   if to <= @published { 0s } else if from < @published { to - @published } else { to - from }

@@ -54,6 +54,17 @@ pub fn Audit.advance(edit self, to: Moment) {
     }
   }
 
+  // A service gets the whole stretch if the disk is patched and one of its own processes holds an
+  // old copy. Otherwise it gets none.
+  claim every i, watch in @watches {
+    every service: Text {
+      is_waiting = watch.advisory.is_old_in_service(@machine, service)
+        and not watch.advisory.is_old_on_disk(@machine)
+      watch.wait_of(service) - (old @watches)[i].wait_of(service)
+        == if is_waiting { stretch } else { 0s }
+    }
+  }
+
   // Time alone changes nothing else.
   claim @now == to and identical(@machine, old @machine)
   claim every i, watch in @watches { watch.is_same_but_for_waits((old @watches)[i]) }

@@ -47,10 +47,6 @@ test "a copy of unknown version counts as old" {
 
 fn Watch.waits(self) -> (Duration, Duration) { (@install_wait, @restart_wait) }
 
-fn Watch.wait_of(self, service: Str) -> Duration {
-  @holders.tallies[service].restart_wait(@restart_wait)
-}
-
 test "one wait runs from publication to installation, and the other from there to the last exit" {
   watch = patched_then([(13, :fork(1, 2)), (14, :exit(1)), (20, :exit(2))])
   expect watch.waits() == (2h, 8h) and watch.wait_of("web") == 8h

@@ -11,7 +11,7 @@ pub data Tally {
   total_at_first_hold: Duration = 0s,
 }
 
-pub fn Tally.restart_wait(self, total_wait: Duration) -> Duration {
+fn Tally.restart_wait(self, total_wait: Duration) -> Duration {
   if @processes == 0 { @earlier_wait } else { @earlier_wait + (total_wait - @total_at_first_hold) }
 }
 
@@ -24,8 +24,34 @@ pub type Holders { pub readonly service_of: Map<Pid, Text>, pub readonly tallies
 
 pub fn Holders.new() -> Holders { Holders { service_of: Map(), tallies: Map() } }
 
+pub fn Holders.wait_of(self, service: Str, total_wait: Duration) -> Duration {
+  @tallies.get(service)?.restart_wait(total_wait) else 0s
+}
+
+// Each tally's readings were taken from a total that has only grown since.
+pub spec fn Holders.is_within(self, total_wait: Duration) -> Bool {
+  total_wait >= 0s and every service: Text {
+    if @tallies.get(service) is some(tally) {
+      0s <= tally.earlier_wait <= total_wait
+        and (tally.processes == 0 or tally.earlier_wait <= tally.total_at_first_hold <= total_wait)
+    }
+  }
+}
+
+// Taking an old copy, or letting go of one, changes no service's wait so far.
+spec fn Holders.keeps_waits_of(self, before: Holders, total_wait: Duration) -> Bool {
+  if before.is_within(total_wait) {
+    @is_within(total_wait) and every service: Text {
+      @wait_of(service, total_wait) == before.wait_of(service, total_wait)
+    }
+  }
+}
+
+pub spec fn Holders.count_of(self, service: Str) -> Int { @tallies.get(service)?.processes else 0 }
+
 pub fn Holders.hold(edit self, pid: Pid, service: Str, total_wait: Duration) {
   proved require not @service_of.has(pid)
+  claim @keeps_waits_of(old self, total_wait)
 
   @service_of[pid] = service
   edit tally = @tallies.get_or_insert(service, Tally {})
@@ -34,6 +60,8 @@ pub fn Holders.hold(edit self, pid: Pid, service: Str, total_wait: Duration) {
 }
 
 pub fn Holders.release(edit self, pid: Pid, at: Moment, total_wait: Duration) {
+  claim @keeps_waits_of(old self, total_wait)
+
   service = @service_of.swap_remove(pid) else return
   edit tally = @tallies[service]
   if tally.processes == 1 { tally.earlier_wait = tally.restart_wait(total_wait) }
@@ -42,5 +70,11 @@ pub fn Holders.release(edit self, pid: Pid, at: Moment, total_wait: Duration) {
 }
 
 pub fn Holders.release_all(edit self, at: Moment, total_wait: Duration) {
-  while not @service_of.is_empty() { @release(@service_of.key_at(0), at, total_wait) }
+  claim @keeps_waits_of(old self, total_wait)
+
+  while not @service_of.is_empty() {
+    invariant @keeps_waits_of(old self, total_wait)
+
+    @release(@service_of.key_at(0), at, total_wait)
+  }
 }

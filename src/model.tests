@@ -95,7 +95,7 @@ fn expect_as_modeled(watch: Watch, history: [Step], fix: Int, published: Int) {
   expect (watch.phase() == :fixed)
     == (on_disk(history) >= fix and holdouts(history, fix).is_empty())
   for service in ["web", "server", "shell"] {
-    waited = watch.holders.tallies.get(service)?.restart_wait(watch.restart_wait) else 0s
+    waited = watch.wait_of(service)
     expect waited == patched.count(past => not holdouts(past, fix, service).is_empty()) * 1h
   }
 }

@@ -64,7 +64,7 @@ fn milestone_rows(watch: Watch) -> Rows {
 fn service_rows(watch: Watch) -> Rows {
   watch.holders.tallies.keys().sorted().map(service => {
     tally = watch.holders.tallies[service]
-    wait = wait_text(tally.restart_wait(watch.restart_wait), tally.processes > 0)
+    wait = wait_text(watch.wait_of(service), tally.processes > 0)
     [service, wait, service_state(watch, tally)]
   })
 }

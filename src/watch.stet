@@ -19,6 +19,7 @@ pub type Watch {
   pub readonly milestones: List<Milestone> = [],
 }
   claim @install_wait >= 0s and @restart_wait >= 0s
+  claim @holders.is_within(@restart_wait)
 
 pub fn Watch.new(advisory: Advisory) -> Watch { Watch { advisory, holders: Holders() } }
 
@@ -27,6 +28,13 @@ pub fn Watch.is_old_on_disk(self) -> Bool { @patched_at is none }
 pub fn Watch.phase(self) -> Phase {
   if @is_old_on_disk() { return :awaiting_install }
   if @holders.service_of.is_empty() { :fixed } else { :awaiting_restart }
+}
+
+// One service's own wait for a restart.
+pub fn Watch.wait_of(self, service: Str) -> Duration {
+  claim 0s <= result <= @restart_wait
+
+  @holders.wait_of(service, @restart_wait)
 }
 
 // Accounts for a stretch of time in which nothing happened.
@@ -52,6 +60,12 @@ pub fn Watch.pass_time(edit self, from: Moment, to: Moment) {
     @restart_wait == old @restart_wait + (to - from)
   }
 
+  // A service waits along with its advisory if it holds an old copy, and otherwise not at all.
+  claim every service: Text {
+    @wait_of(service) - (old self).wait_of(service)
+      == if @holders.count_of(service) > 0 { @restart_wait - old @restart_wait } else { 0s }
+  }
+
   claim @is_same_but_for_waits(old self)
 
   published = @advisory.published
@@ -63,7 +77,9 @@ pub fn Watch.pass_time(edit self, from: Moment, to: Moment) {
 }
 
 pub spec fn Watch.has_waits_of(self, other: Watch) -> Bool {
-  @install_wait == other.install_wait and @restart_wait == other.restart_wait
+  @install_wait == other.install_wait
+    and @restart_wait == other.restart_wait
+    and every service: Text { @wait_of(service) == other.wait_of(service) }
 }
 
 pub spec fn Watch.is_same_but_for_waits(self, other: Watch) -> Bool {
@@ -106,6 +122,8 @@ pub fn Watch.observe(edit self, at: Moment, event: Event, machine: Machine) {
       @mirrors(machine)
     }
   }
+
+  claim @has_waits_of(old self)
 
   earlier_phase = @phase()
   if event.subject() is some(pid) {
