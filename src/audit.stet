@@ -113,3 +113,34 @@ pub proof fn one_process_holds_back_its_service(audit: Audit, index: Size) {
     }
   }
 }
+
+// A service's count is the number of its own running processes that hold an old copy.
+pub proof fn service_count_is_exact(audit: Audit, index: Size, service: Text) {
+  require index < audit.watches.size
+
+  spec watch = audit.watches[index]
+  spec running = audit.machine.processes.keys().filter(pid => {
+    audit.machine.processes.get(pid) is some(process)
+      and process.service() == service
+      and watch.advisory.is_old(process.copy_of(watch.advisory.library))
+  })
+
+  claim running.size == if watch.state_of(service) is :holding(count) { count } else { 0 }
+
+  spec counted =
+    watch.holders.service_of.keys().filter(pid => watch.holders.service_of.get(pid) == service)
+  prove counted.size == watch.holders.count_of(service)
+  prove running.all_distinct(pid => pid)
+  prove counted.all_distinct(pid => pid)
+  prove every pid in running { counted.has(pid) }
+  prove every pid in counted { running.has(pid) } by {
+    prove watch.holders.service_of.get(pid) == service
+    prove pid >= 0 and watch.mirrors(audit.machine)
+    prove audit.machine.processes.has(pid)
+    prove audit.machine.processes.keys().has(pid)
+  }
+
+  // The two lists have the same ids, and neither repeats one.
+  pigeonhole(running, pid => pid, counted)
+  pigeonhole(counted, pid => pid, running)
+}

@@ -21,6 +21,7 @@ pub type Holders { pub readonly service_of: Map<Pid, Text>, pub readonly tallies
   claim every service: Text {
     (@tallies.get(service)?.processes else 0) == @service_of.values().count(name => name == service)
   }
+  claim every _, tally in @tallies { tally.processes > 0 or tally.last_release is not none }
 
 pub fn Holders.new() -> Holders { Holders { service_of: Map(), tallies: Map() } }
 

@@ -3,9 +3,8 @@ import time
 import unicode
 import ./audit { Audit }
 import ./events { Event }
-import ./holders { Tally }
 import ./machine { LibraryCopy, Machine }
-import ./watch { Phase, Watch }
+import ./watch { Phase, ServiceState, Watch }
 
 type Rows = List<List<Text>>
 
@@ -62,24 +61,38 @@ fn milestone_rows(watch: Watch) -> Rows {
 }
 
 fn service_rows(watch: Watch) -> Rows {
-  watch.holders.tallies.keys().sorted().map(service => {
-    tally = watch.holders.tallies[service]
-    wait = wait_text(watch.wait_of(service), tally.processes > 0)
-    [service, wait, service_state(watch, tally)]
-  })
+  // Each service that has held an old copy gets a row, with its own wait and state.
+  claim result.size == watch.holders.tallies.size
+  claim every service, _ in watch.holders.tallies { result.has(service_row(watch, service)) }
+
+  watch.holders.tallies.keys().sorted().map(service => service_row(watch, service))
 }
 
-fn service_state(watch: Watch, tally: Tally) -> Text {
-  if tally.processes > 0 {
-    return "old copy in {tally.processes.with_noun("process", "processes")}"
-  }
+fn service_row(watch: Watch, service: Str) -> List<Text> {
+  claim result.size == 3 and result[0] == service
+  claim result[1].starts_with(duration_text(watch.wait_of(service)))
+  claim result[2].starts_with("fixed") == (watch.state_of(service) is :fixed(_))
 
-  patched = watch.patched_at else return "would load the old copy again"
-  released = tally.last_release else panic("a tally with no processes has released one")
-  "fixed at {time_text(max(released, patched))}"
+  state = watch.state_of(service)
+  [service, wait_text(watch.wait_of(service), state is :holding(_)), state_text(state)]
+}
+
+fn state_text(state: ServiceState) -> Text {
+  match state {
+    :never_held => "never held an old copy"
+    :holding(processes) => "old copy in {processes.with_noun("process", "processes")}"
+    :exposed => "would load the old copy again"
+    :fixed(since) => "fixed at {time_text(since)}"
+  }
 }
 
 fn holdout_rows(watch: Watch, machine: Machine) -> Rows {
+  // Each holdout gets a row, and nothing else does.
+  claim result.size == watch.holders.service_of.size
+  claim every pid, _ in watch.holders.service_of {
+    any row in result { row.first() == "{pid}" }
+  }
+
   watch.holders.service_of.keys().sorted().map(pid => {
     process = machine.processes[pid]
     held = copy_text(process.copy_of(watch.advisory.library))
@@ -141,3 +154,17 @@ fn duration_text(duration: Duration) -> Text {
   ]
   parts.filter(((count, _)) => count > 0).map(((count, unit)) => "{count}{unit}").join(" ")
 }
+
+// A listed service reads as "fixed" exactly when neither the disk nor any of its processes has an
+// old copy.
+pub proof fn service_reads_as_fixed(audit: Audit, index: Size, service: Text) {
+  require index < audit.watches.size and audit.watches[index].holders.tallies.has(service)
+
+  spec watch = audit.watches[index]
+  claim service_row(watch, service)[2].starts_with("fixed")
+    == not (watch.advisory.is_old_on_disk(audit.machine)
+      or watch.advisory.is_old_in_service(audit.machine, service))
+}
+
+// No other phase of an advisory reads as "fixed".
+claim every phase: Phase { phase_text(phase).starts_with("fixed") == (phase == :fixed) }

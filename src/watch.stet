@@ -6,6 +6,9 @@ import ./machine { LibraryCopy, Machine }
 
 pub type Phase = awaiting_install | awaiting_restart | fixed
 
+// An exposed service holds no old copy, but would load the one that's on disk.
+pub type ServiceState = never_held | holding(processes: Int) | exposed | fixed(since: Moment)
+
 // An event that moved an advisory into another phase.
 pub data Milestone { at: Moment, cause: Event, phase: Phase }
 
@@ -28,6 +31,16 @@ pub fn Watch.is_old_on_disk(self) -> Bool { @patched_at is none }
 pub fn Watch.phase(self) -> Phase {
   if @is_old_on_disk() { return :awaiting_install }
   if @holders.service_of.is_empty() { :fixed } else { :awaiting_restart }
+}
+
+pub fn Watch.state_of(self, service: Str) -> ServiceState {
+  claim never panics
+
+  tally = @holders.tallies.get(service) else return :never_held
+  if tally.processes > 0 { return :holding(tally.processes) }
+  patched = @patched_at else return :exposed
+  released = tally.last_release else panic("a tally with no processes has released one")
+  :fixed(max(released, patched))
 }
 
 // One service's own wait for a restart.
