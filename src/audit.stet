@@ -18,6 +18,7 @@ pub type Audit {
   claim every watch in @watches {
     watch.install_wait.micros() + watch.restart_wait.micros() <= (@now - beginning).micros()
   }
+  claim every watch in @watches { watch.has_no_time_after(@now) }
   // No advisory is ever dropped or replaced.
   claim every method {
     @watches.size == old @watches.size
@@ -77,6 +78,10 @@ pub fn Audit.apply(edit self, event: Event) {
   // An event takes no time, so it leaves every wait as it was.
   claim @now == old @now
   claim every i, watch in @watches { watch.has_waits_of((old @watches)[i]) }
+
+  // Each change of an advisory's phase is in its history, and each service's fix is dated by the
+  // event that made it.
+  claim every i, watch in @watches { watch.records_changes((old @watches)[i], @now, event) }
 
   @machine.apply(@now, event)
   prove is_otherwise_unchanged(event, old @machine, @machine)

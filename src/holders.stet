@@ -48,11 +48,32 @@ spec fn Holders.keeps_waits_of(self, before: Holders, total_wait: Duration) -> B
   }
 }
 
+pub spec fn Holders.has_no_time_after(self, now: Moment) -> Bool {
+  every service: Text { (@tallies.get(service)?.last_release else now) <= now }
+}
+
+// No count has risen, and just those that have fallen are dated `at`.
+spec fn Holders.dates_releases(self, before: Holders, at: Moment) -> Bool {
+  every service: Text {
+    if before.tallies.get(service) is some(was) {
+      @tallies.get(service) is some(tally)
+        and tally.processes <= was.processes
+        and tally.last_release
+          == if tally.processes < was.processes { some(at) } else { was.last_release }
+    } else {
+      not @tallies.has(service)
+    }
+  }
+}
+
 pub spec fn Holders.count_of(self, service: Str) -> Int { @tallies.get(service)?.processes else 0 }
 
 pub fn Holders.hold(edit self, pid: Pid, service: Str, total_wait: Duration) {
   proved require not @service_of.has(pid)
   claim @keeps_waits_of(old self, total_wait)
+  claim every name: Text {
+    @tallies.get(name)?.last_release == (old @tallies).get(name)?.last_release
+  }
 
   @service_of[pid] = service
   edit tally = @tallies.get_or_insert(service, Tally {})
@@ -62,6 +83,7 @@ pub fn Holders.hold(edit self, pid: Pid, service: Str, total_wait: Duration) {
 
 pub fn Holders.release(edit self, pid: Pid, at: Moment, total_wait: Duration) {
   claim @keeps_waits_of(old self, total_wait)
+  claim @dates_releases(old self, at)
 
   service = @service_of.swap_remove(pid) else return
   edit tally = @tallies[service]
@@ -72,9 +94,11 @@ pub fn Holders.release(edit self, pid: Pid, at: Moment, total_wait: Duration) {
 
 pub fn Holders.release_all(edit self, at: Moment, total_wait: Duration) {
   claim @keeps_waits_of(old self, total_wait)
+  claim @dates_releases(old self, at)
 
   while not @service_of.is_empty() {
     invariant @keeps_waits_of(old self, total_wait)
+    invariant @dates_releases(old self, at)
 
     @release(@service_of.key_at(0), at, total_wait)
   }

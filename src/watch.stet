@@ -102,6 +102,29 @@ pub spec fn Watch.is_same_but_for_waits(self, other: Watch) -> Bool {
     and @milestones == other.milestones
 }
 
+pub spec fn Watch.has_no_time_after(self, now: Moment) -> Bool {
+  (@patched_at else now) <= now and @holders.has_no_time_after(now)
+}
+
+// The history gains the event just if the phase changed. A service that has just become fixed is
+// dated `at`, one that stays fixed keeps its date, and none drops out of the report.
+pub spec fn Watch.records_changes(self, before: Watch, at: Moment, cause: Event) -> Bool {
+  added: List<Milestone> = if @phase() == before.phase() {
+    []
+  } else {
+    [Milestone { at, cause, phase: @phase() }]
+  }
+
+  @milestones == before.milestones + added and every service: Text {
+    match (before.state_of(service), @state_of(service)) {
+      (:never_held, state) => state is :never_held | :holding(_)
+      (:fixed(earlier), :fixed(since)) => since == earlier
+      (_, :fixed(since)) => since == at
+      (_, state) => state is not :never_held
+    }
+  }
+}
+
 // The watch knows of exactly the old copies that are on the machine, and whose they are.
 pub spec fn Watch.mirrors(self, machine: Machine) -> Bool {
   @is_old_on_disk() == @advisory.is_old(machine.disk.copy_of(@advisory.library))
@@ -137,6 +160,8 @@ pub fn Watch.observe(edit self, at: Moment, event: Event, machine: Machine) {
   }
 
   claim @has_waits_of(old self)
+  claim if (old self).has_no_time_after(at) { @has_no_time_after(at) }
+  claim if (old self).has_no_time_after(at) { @records_changes(old self, at, event) }
 
   earlier_phase = @phase()
   if event.subject() is some(pid) {
