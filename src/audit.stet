@@ -12,6 +12,8 @@ pub type Audit {
   pub readonly now: Moment = beginning,
   pub readonly machine: Machine,
   pub readonly watches: List<Watch>,
+  // Every event that has been applied, and when.
+  pub readonly applied: ProofOnly<List<(Moment, Event)>> = proof_only([]),
 }
   claim every watch in @watches { watch.mirrors(@machine) }
   // The waits fit in the time that has passed, so none can reach the limit of a Duration.
@@ -27,15 +29,19 @@ pub type Audit {
 
 pub fn Audit.new(advisories: [Advisory]) -> Audit {
   // Each advisory has a watch, whose waits begin at zero.
-  claim result.watches.size == advisories.size and every i, watch in result.watches {
-    watch.advisory == advisories[i] and watch.install_wait == 0s and watch.restart_wait == 0s
-  }
+  claim result.is_watching(advisories)
+  claim every watch in result.watches { watch.install_wait == 0s and watch.restart_wait == 0s }
 
   // At first nothing runs, and no library's version is known.
-  claim result.machine.processes.is_empty()
+  claim result.applied.is_empty() and result.machine.processes.is_empty()
   claim every library: Text { result.machine.disk.copy_of(library) == :unknown }
 
   Audit { machine: Machine {}, watches: advisories.map(advisory => Watch(advisory)) }
+}
+
+pub spec fn Audit.is_watching(self, advisories: [Advisory]) -> Bool {
+  @watches.size == advisories.size
+    and every i, watch in @watches { watch.advisory == advisories[i] }
 }
 
 pub fn Audit.advance(edit self, to: Moment) {
@@ -67,7 +73,7 @@ pub fn Audit.advance(edit self, to: Moment) {
   }
 
   // Time alone changes nothing else.
-  claim @now == to and identical(@machine, old @machine)
+  claim @now == to and identical(@machine, old @machine) and @applied == old @applied
   claim every i, watch in @watches { watch.is_same_but_for_waits((old @watches)[i]) }
 
   for edit watch in @watches { watch.pass_time(@now, to) }
@@ -75,6 +81,14 @@ pub fn Audit.advance(edit self, to: Moment) {
 }
 
 pub fn Audit.apply(edit self, event: Event) {
+  // The event reaches the machine as it is, unless the machine refuses it.
+  claim fails
+    == (event is :fork(pid, _) | :reload(pid, _) and not (old @machine).processes.has(pid))
+  claim if succeeds {
+    identical(@machine, (old @machine).after(@now, event))
+      and @applied == old @applied + [(@now, event)]
+  }
+
   // An event takes no time, so it leaves every wait as it was.
   claim @now == old @now
   claim every i, watch in @watches { watch.has_waits_of((old @watches)[i]) }
@@ -84,6 +98,7 @@ pub fn Audit.apply(edit self, event: Event) {
   claim every i, watch in @watches { watch.records_changes((old @watches)[i], @now, event) }
 
   @machine.apply(@now, event)
+  @applied = proof_only(@applied + [(@now, event)])
   prove is_otherwise_unchanged(event, old @machine, @machine)
   for index, edit watch in @watches {
     invariant every i in 0..@watches.size {

@@ -126,6 +126,13 @@ pub fn Machine.apply(edit self, at: Moment, event: Event) {
   }
 }
 
+// For claims, which can't call a function that edits its argument.
+pub fn Machine.after(self, at: Moment, event: Event) -> Machine {
+  var machine = copy self
+  machine.apply(at, event)
+  machine
+}
+
 fn Process.load(edit self, libraries: [Text], disk: Disk) {
   for index, library in libraries {
     invariant every name: Text {

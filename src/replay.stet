@@ -1,7 +1,7 @@
 // Merges the two kinds of log by time, plays them into an audit, and notes what looks doubtful.
 import ./advisory { Advisory }
 import ./audit { Audit }
-import ./events { Pid }
+import ./events { Event, Pid }
 import ./input { BadLine }
 import ./logs { Record }
 import ./machine { LibraryCopy }
@@ -21,11 +21,28 @@ pub fn Replay.new(
   take processes: List<Record>,
   until: Moment?,
 ) -> Replay {
+  // Each record that's due is applied once, in order and at its own time, and no other is.
+  claim if succeeds {
+    result.audit.applied == events_due(merged(old packages, old processes), until)
+  }
+
+  // Time then runs on to `until`, if there is one, and otherwise stops at the last record.
+  claim if succeeds and (until else result.audit.applied.last()?.0) is some(end) {
+    result.audit.now == end
+  }
+
+  claim if succeeds { result.audit.is_watching(advisories) }
+
   warnings = [disorder(packages), disorder(processes)].filter_map(warning => warning)
     + advisories.filter_map(advisory => missing_baseline(advisory, packages))
   never_unknown = Set.of(advisories.map(advisory => advisory.library))
   var replay = Replay { audit: Audit(advisories), warnings, never_unknown }
-  for record in merged(packages, processes) {
+  records = merged(packages, processes)
+  for index, record in records {
+    invariant replay.audit.applied == events_due(records[..index], until)
+    invariant if replay.audit.applied.last() is some(last) { replay.audit.now == last.0 }
+    invariant replay.audit.is_watching(advisories)
+
     if until is some(end) and record.at > end { break }
     replay.play(record)
   }
@@ -34,8 +51,22 @@ pub fn Replay.new(
   replay
 }
 
-// The sort is stable, so in a tie the package changes come first, and each log keeps its order.
+spec fn events_due(records: [Record], until: Moment?) -> [(Moment, Event)] {
+  records
+    .filter(record => record.at <= (until else record.at))
+    .map(record => (record.at, record.event))
+}
+
 fn merged(take packages: List<Record>, take processes: List<Record>) -> List<Record> {
+  // No record is lost or repeated, and time never goes backward.
+  claim is_permutation(result, old packages + old processes)
+  claim every j in 0..result.size {
+    every i in 0..j { result[i].at <= result[j].at }
+  }
+
+  // In a tie the package changes come first, and each log keeps its order.
+  claim keeps_ties(result, old packages + old processes, (a, b) => a.at.micros() < b.at.micros())
+
   packages.append(processes)
   packages.sort_by_int(record => record.at.micros())
   packages
@@ -65,6 +96,10 @@ fn missing_baseline(advisory: Advisory, packages: [Record]) -> Text? {
 }
 
 fn Replay.play(edit self, record: Record) {
+  claim if succeeds {
+    @audit.now == record.at and @audit.applied == old @audit.applied + [(record.at, record.event)]
+  }
+
   match record.event {
     :install(library, version) => @note_change(record.at, library, :known(version))
     :remove(library) => @note_change(record.at, library, :absent)
