@@ -44,6 +44,12 @@ pub spec fn Audit.is_watching(self, advisories: [Advisory]) -> Bool {
     and every i, watch in @watches { watch.advisory == advisories[i] }
 }
 
+pub spec fn Audit.has_old_copy(self) -> Bool {
+  any watch in @watches {
+    watch.advisory.is_old_on_disk(@machine) or watch.advisory.is_old_in_memory(@machine)
+  }
+}
+
 pub fn Audit.advance(edit self, to: Moment) {
   require to >= @now
 

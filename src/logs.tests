@@ -44,6 +44,9 @@ test "a bad process record is refused" {
     ("", "expected start, fork, reload, exit or reboot"),
     ("kill 1", "expected start, fork, reload, exit or reboot"),
     ("start 1", "expected start PID PROGRAM [SERVICE]"),
+    ("reboot now", "expected nothing after reboot"),
+    ("fork 1", "expected fork PARENT CHILD"),
+    ("reload", "expected reload PID [LIBRARY...]"),
     ("exit 1 0", "expected exit PID"),
     ("start 1 cron", "cron isn't in the list of programs"),
     ("fork 7 07", "a process can't be its own child"),

@@ -37,6 +37,16 @@ fn read_source(file: cli.File) -> Source {
 }
 
 fn replay_files(options: Options) -> Replay {
+  // A file or a line that's refused is never passed over.
+  claim if succeeds { io.read never failed and Source.each_line never failed }
+
+  // The replay covers every advisory that was read, as of the time that was asked for.
+  claim if succeeds {
+    any lists.read_advisories(_) returned advisories { result.audit.is_watching(advisories) }
+  }
+
+  claim if succeeds and options.at is some(at) { result.audit.now == at }
+
   advisories = lists.read_advisories(read_source(options.advisories))
   programs = lists.read_programs(read_source(options.programs))
   dpkg_zone = options.zone.map(name => tzdata.load(name) else panic("a ZoneName names a zone"))
@@ -58,6 +68,19 @@ fn report_error(exit_code: u8, message: Str) -> u8 {
 }
 
 fn main() -> u8 {
+  // Once the options are accepted, the logs are replayed with them.
+  claim after cli.read<Options>(_, _, _, _, _) returned options { replay_files(options) called }
+
+  // Bad input gives no report.
+  claim before io.with_stdout(_) { replay_files returned _ }
+  claim if replay_files failed _ { result == 2 }
+
+  // Otherwise the code is 0 just if the report was written and no old copy is left anywhere.
+  claim every replay_files(_) returned replay {
+    result
+      == if not io.with_stdout returned _ { 3 } else if replay.audit.has_old_copy() { 1 } else { 0 }
+  }
+
   options = cli.read<Options>("holdouts", reject_repeats: true) catch e { return cli.report(e) }
   replay = replay_files(options) catch e {
     return report_error(2, match e {

@@ -121,6 +121,25 @@ test "bad input gives no report, and exits with 2" with scenarios {
   })
 }
 
+test "a bad line stops the report, wherever it is and whatever --at says" with scenarios {
+  (name, contents) = each(
+    ("advisories", advisories),
+    ("programs", programs),
+    ("packages", packages),
+    ("processes", processes),
+  )
+  bad_line = if name == "programs" { "cron \u{7}" } else { "2026-03-01T00:00:00Z restart web" }
+  lines = contents.utf8_lossy().lines().map(line => "{line}\n")
+  with_example(
+    () => for index in 0..=lines.size {
+      write_file(name, lines[..index].join("") + "{bad_line}\n" + lines[index..].join(""))
+      run = run_command("{inputs} --at 2026-02-02T00:00:00Z")
+      expect run.exit_code == 2 and run.stdout == ""
+      expect run.stderr.starts_with("holdouts: {name}:{index + 1}: ")
+    }
+  )
+}
+
 test "--at takes the same range of times as the logs do" with scenarios {
   with_example(() => {
     for at in ["0000-01-01T00:00:00Z", "9999-12-31T23:59:59.999999Z"] {

@@ -40,5 +40,10 @@ expect_text out 'A (ssl): patched but still running'
 expect_exit 2 "$PROGRAM" "$@" --processes missing
 expect_text err 'no such file or folder'
 
+if [ -w /dev/full ]; then
+  expect_exit 3 sh -c '"$@" > /dev/full' sh "$PROGRAM" "$@" --processes processes
+  expect_text err 'the report is incomplete'
+fi
+
 expect_exit 0 "$PROGRAM" --help
 expect_text out usage
