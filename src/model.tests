@@ -4,58 +4,73 @@ import ./advisory { Advisory }
 import ./audit { Audit }
 import ./events { Event }
 import ./machine { NotRunning }
-import ./samples { hour, install_ssl, start_server, start_shell, version_of }
+import ./samples { hour, start_server, start_shell, version_of }
 import ./watch { Watch }
 
-type Few = Int where 1 <= it <= 3
+pub type Few = Int where 1 <= it <= 3
+pub type Library = ssl | zlib
+pub type Service = web | mail
 
-type Step =
+// The server uses both libraries, and the shell uses neither.
+pub type Step =
   | wait_an_hour
-  | install(version: Few)
-  | install_other
-  | remove
+  | install(library: Library, version: Few)
+  | remove(library: Library)
   | boot
-  | run_server(pid: Few, is_web: Bool)
+  | run_server(pid: Few, service: Service?)
   | run_shell(pid: Few)
   | fork(parent: Few, child: Few)
-  | reload(pid: Few, reopens: Bool)
+  | reload(pid: Few, library: Library?)
   | exit(pid: Few)
 
+// An advisory, which is published at this hour.
+pub data Flaw { library: Library, fix: Few, published: Few }
+
 // Versions are numbers here. An unknown one is below every fix, and no copy at all is above.
-const unknown = 0
-const no_copy = 99
+pub const unknown = 0
+pub const no_copy = 99
 
-data Running { version: Int, program: Text, is_web: Bool }
+// A process, with the version that it holds of the library in question.
+pub data Running { version: Int, program: Text, named: Service?, started: Int }
 
-fn on_disk(history: [Step]) -> Int {
+pub fn Running.service(self) -> Str { @named?.name else @program }
+
+pub fn hour_after(history: [Step]) -> Int { history.count(step => step is :wait_an_hour) }
+
+pub fn on_disk(history: [Step], library: Library) -> Int {
   for step in reverse history {
-    if step is :install(version) { return version }
-    if step is :remove { return no_copy }
+    if step is :install(which, version) and which == library { return version }
+    if step == :remove(library) { return no_copy }
   }
 
   unknown
 }
 
-fn running(history: [Step], pid: Int) -> Running? {
+pub fn running(history: [Step], pid: Int, library: Library) -> Running? {
   for index, step in reverse history {
     past = history[..index]
     match step {
       :boot => return none
       :exit(who) if who == pid => return none
-      :fork(parent, child) if child == pid => return running(past, parent)
-      :reload(who, true) if who == pid => return Running {
-        ..(try running(past, pid)),
-        version: on_disk(past),
+      :fork(parent, child) if child == pid => return Running {
+        ..(try running(past, parent, library)),
+        started: hour_after(past),
       }
-      :run_server(who, is_web) if who == pid => return Running {
-        version: on_disk(past),
+      :reload(who, which) if who == pid and which == library => return Running {
+        ..(try running(past, pid, library)),
+        version: on_disk(past, library),
+      }
+      :run_server(who, service) if who == pid => return Running {
+        version: on_disk(past, library),
         program: "server",
-        is_web: is_web or was_web(past, pid),
+        named: service else running(past, pid, library)?.named,
+        started: hour_after(past),
       }
       :run_shell(who) if who == pid => return Running {
         version: no_copy,
         program: "shell",
-        is_web: was_web(past, pid),
+        named: running(past, pid, library)?.named,
+        started: hour_after(past),
       }
       else => {}
     }
@@ -64,14 +79,23 @@ fn running(history: [Step], pid: Int) -> Running? {
   none
 }
 
-fn was_web(history: [Step], pid: Int) -> Bool { running(history, pid)?.is_web else false }
+// The process that the step needs, if it isn't running.
+pub fn missing_process(history: [Step], step: Step) -> Int? {
+  if step is :fork(pid, _) | :reload(pid, _) and running(history, pid, :ssl) is none { return pid }
+  none
+}
 
-fn holdouts(history: [Step], fix: Int, service: Str? = none) -> List<Int> {
+pub fn Flaw.is_on_disk(self, history: [Step]) -> Bool { on_disk(history, @library) < @fix }
+
+pub fn Flaw.holdouts(self, history: [Step], service: Str? = none) -> List<Int> {
   [1, 2, 3].filter(pid => {
-    process = running(history, pid) else return false
-    name = if process.is_web { "web" } else { process.program }
-    process.version < fix and (service is none or service == name)
+    process = running(history, pid, @library) else return false
+    process.version < @fix and (service is none or service == process.service())
   })
+}
+
+pub fn Flaw.is_fixed(self, history: [Step], service: Str? = none) -> Bool {
+  not @is_on_disk(history) and @holdouts(history, service).is_empty()
 }
 
 // The history up to the start of each hour.
@@ -84,33 +108,37 @@ fn hours_of(history: [Step]) -> List<List<Step>> {
   hours
 }
 
-fn expect_as_modeled(watch: Watch, history: [Step], fix: Int, published: Int) {
-  hours = hours_of(history)
-  unpatched = hours[min(published, hours.size)..].count(past => on_disk(past) < fix)
-  patched = hours.filter(past => on_disk(past) >= fix)
+pub fn Flaw.hours_to_install(self, history: [Step]) -> Int {
+  hours_of(history).count(past => hour_after(past) >= @published and @is_on_disk(past))
+}
 
-  expect watch.install_wait == unpatched * 1h
-  expect watch.restart_wait == patched.count(past => not holdouts(past, fix).is_empty()) * 1h
-  expect watch.holders.service_of.keys().sorted() == holdouts(history, fix)
-  expect (watch.phase() == :fixed)
-    == (on_disk(history) >= fix and holdouts(history, fix).is_empty())
-  for service in ["web", "server", "shell"] {
-    waited = watch.wait_of(service)
-    expect waited == patched.count(past => not holdouts(past, fix, service).is_empty()) * 1h
+pub fn Flaw.hours_to_restart(self, history: [Step], service: Str? = none) -> Int {
+  hours_of(history).count(past => not @is_on_disk(past) and not @holdouts(past, service).is_empty())
+}
+
+pub const services: List<Text> = ["mail", "server", "shell", "web"]
+
+fn expect_as_modeled(watch: Watch, history: [Step], flaw: Flaw) {
+  expect watch.install_wait == flaw.hours_to_install(history) * 1h
+  expect watch.restart_wait == flaw.hours_to_restart(history) * 1h
+  expect watch.holders.service_of.keys().sorted() == flaw.holdouts(history)
+  expect (watch.phase() == :fixed) == flaw.is_fixed(history)
+  for service in services {
+    expect watch.wait_of(service) == flaw.hours_to_restart(history, service) * 1h
   }
 }
 
 fn event_of(step: Step) -> Event? {
   match step {
     :wait_an_hour => none
-    :install(version) => install_ssl("{version}")
-    :install_other => :install("zlib", version_of("9"))
-    :remove => :remove("ssl")
+    :install(library, version) => :install(library.name, version_of("{version}"))
+    :remove(library) => :remove(library.name)
     :boot => :boot
-    :run_server(pid, is_web) => start_server(pid, if is_web { "web" } else { none })
+    :run_server(pid, service) => start_server(pid, service?.name)
     :run_shell(pid) => start_shell(pid)
     :fork(parent, child) => :fork(parent, child)
-    :reload(pid, reopens) => :reload(pid, if reopens { ["ssl"] } else { [] })
+    :reload(pid, none) => :reload(pid, [])
+    :reload(pid, some(library)) => :reload(pid, [library.name])
     :exit(pid) => :exit(pid)
   }
 }
@@ -119,27 +147,29 @@ test "the audit agrees with the model after every step" (
   steps: List<(Step, Bool)>,
   published: Few,
 ) {
-  fixes = [2, 3]
-  var audit = Audit(fixes.map(fix => Advisory {
-    name: "A{fix}",
-    published: hour(published),
-    library: "ssl",
-    fixed_in: version_of("{fix}").value,
+  flaws = [
+    Flaw { library: :ssl, fix: 2, published },
+    Flaw { library: :ssl, fix: 3, published },
+    Flaw { library: :zlib, fix: 2, published },
+  ]
+  var audit = Audit(flaws.map(flaw => Advisory {
+    name: "A{flaw.fix}",
+    published: hour(flaw.published),
+    library: flaw.library.name,
+    fixed_in: version_of("{flaw.fix}").value,
   }))
 
   var history = List<Step>()
   audit.advance(hour(0))
   for (step, then_wait) in steps {
-    if step is :fork(pid, _) | :reload(pid, _) and running(history, pid) is none {
+    if missing_process(history, step) is not none {
       expect take_step(edit audit, edit history, step) fails NotRunning { .. }
     } else {
       take_step(edit audit, edit history, step)
     }
 
     if then_wait { take_step(edit audit, edit history, :wait_an_hour) }
-    for index, fix in fixes {
-      expect_as_modeled(audit.watches[index], history, fix, published)
-    }
+    for index, flaw in flaws { expect_as_modeled(audit.watches[index], history, flaw) }
   }
 }
 
