@@ -1,5 +1,7 @@
 // These tests run the real main on a simulated machine that has the files of example/.
+import random
 import server/scenarios { CommandResult, run_command, start_command, write_file }
+import ./command_model { Case }
 
 const advisories: [u8] = embed "../example/advisories.txt"
 const programs: [u8] = embed "../example/programs.txt"
@@ -160,5 +162,27 @@ test "a reader that goes away ends the tool with 141" with scenarios {
     process = start_command(inputs)
     process.close_output()
     expect process.wait_for_exit(1m) == 141
+  })
+}
+
+fn run_case(case: Case) -> CommandResult {
+  for name, contents in case.files() { write_file(name, contents) }
+  run_command(case.command())
+}
+
+test "the whole report and the exit code agree with the slow model" (seed: u64) with scenarios {
+  scenarios.run(main, autostart: false, () => {
+    var rng = random.new(seed)
+    var case = Case.random(edit rng)
+    var run = run_case(case)
+    while case.remove_refused_entry() is some(place) {
+      expect run.exit_code == 2 and run.stdout == ""
+      expect run.stderr.starts_with("holdouts: {place}: process ")
+      run = run_case(case)
+    }
+
+    lines = run.stdout.lines().filter(line => not line.is_empty())
+    expect lines.map(line => line.words().list().join(" ")) == case.report()
+    expect run.exit_code == case.exit_code()
   })
 }

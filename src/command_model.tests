@@ -1,0 +1,216 @@
+// A slow model of the whole command, for main.tests. It makes up the input files, and works out the
+// report from model.tests, without any of the program's own code.
+import random
+import ./model { Few, Flaw, Library, Service, Step, hour_after, missing_process, on_disk, running }
+
+// In a tie, the files' records are taken in this order.
+type LogFile = packages1 | packages2 | processes1 | processes2
+
+data Entry { log: LogFile, hour: Int, step: Step }
+
+// The entries are in no order of time, and with so few hours, many of them tie.
+pub type Case { flaws: List<Flaw>, entries: List<Entry>, until: Int? }
+
+const last_hour = 8
+
+fn pick<T: Copy>(edit rng: random.Rng, choices: [T]) -> T { choices[rng.below(choices.size)] }
+
+fn few(edit rng: random.Rng) -> Few { rng.below(3) + 1 }
+
+fn random_entry(edit rng: random.Rng) -> Entry {
+  library = pick(edit rng, Library.all)
+  pid = few(edit rng)
+  step: Step = match rng.below(24) {
+    0..=6 => :install(library, few(edit rng))
+    7 => :remove(library)
+    8..=9 => :run_server(pid, none)
+    10..=12 => :run_server(pid, pick(edit rng, Service.all))
+    13 => :run_shell(pid)
+    14..=17 => :fork(pid, (pid + rng.below(2)) % 3 + 1)
+    18 => :reload(pid, none)
+    19..=20 => :reload(pid, library)
+    21..=22 => :exit(pid)
+    else => :boot
+  }
+
+  logs = if step is :install(_, _) | :remove(_) { LogFile.all[..2] } else { LogFile.all[2..] }
+  Entry { log: pick(edit rng, logs), hour: rng.below(last_hour) + 1, step }
+}
+
+pub fn Case.random(edit rng: random.Rng) -> Case {
+  flaws = List.filled_by(3, _ => Flaw {
+    library: pick(edit rng, Library.all),
+    fix: few(edit rng),
+    published: few(edit rng),
+  })
+
+  var entries = List.filled_by(rng.below(40), _ => random_entry(edit rng))
+
+  // Process logs with no records are refused, which main.tests tries by itself.
+  entries.push(Entry { log: :processes1, hour: few(edit rng), step: :run_server(1, none) })
+  Case { flaws, entries, until: if rng.below(2) == 0 { none } else { rng.below(last_hour + 3) } }
+}
+
+fn time_text(hour: Int) -> Text { "2026-03-01T{hour.zero_pad(2)}:00:00Z" }
+
+fn Entry.line(self) -> Text {
+  words = match @step {
+    :wait_an_hour => panic("waiting isn't logged")
+    :install(library, version) => "install {library.name} {version}"
+    :remove(library) => "remove {library.name}"
+    :boot => "reboot"
+    :run_server(pid, service) => "start {pid} server {service?.name else ""}"
+    :run_shell(pid) => "start {pid} shell"
+    :fork(parent, child) => "fork {parent} {child}"
+    :reload(pid, library) => "reload {pid} {library?.name else ""}"
+    :exit(pid) => "exit {pid}"
+  }
+
+  "{time_text(@hour)} {words}\n"
+}
+
+pub fn Case.files(self) -> Map<Text, Text> {
+  var files = Map<Text, Text>()
+  files["programs"] = "server ssl zlib\nshell\n"
+  for index, flaw in @flaws {
+    files.get_or_insert("advisories", "")
+      .add("A{index} {time_text(flaw.published)} {flaw.library.name} {flaw.fix}\n")
+  }
+
+  for log in LogFile.all {
+    files[log.name] = @entries.filter(entry => entry.log == log).map(entry => entry.line()).join("")
+  }
+
+  files
+}
+
+pub fn Case.command(self) -> Text {
+  "--advisories advisories --programs programs --packages packages1 --packages packages2 "
+    + "--processes processes1 --processes processes2"
+    + if @until is some(hour) { " --at {time_text(hour)}" } else { "" }
+}
+
+// Returns what happened up to the report's time. If an entry's process is missing, it stops there,
+// and also returns that entry's index.
+fn Case.history(self) -> (List<Step>, Int?) {
+  end = @until else @entries.map(entry => entry.hour).max() else panic("a case has an entry")
+  var history = List<Step>()
+  for hour in 1..=end {
+    history.push(:wait_an_hour)
+    for log in LogFile.all {
+      for index, entry in @entries {
+        if entry.hour != hour or entry.log != log { continue }
+        if missing_process(history, entry.step) is not none { return (history, index) }
+        history.push(entry.step)
+      }
+    }
+  }
+
+  (history, none)
+}
+
+// Removes the entry at which the command has to stop, if there is one, and returns its file and
+// line.
+pub fn Case.remove_refused_entry(edit self) -> Text? {
+  index = try @history().1
+  log = @entries.remove(index).log
+  "{log.name}:{@entries[..index].count(entry => entry.log == log) + 1}"
+}
+
+pub fn Case.exit_code(self) -> u8 {
+  if @flaws.all(flaw => flaw.is_fixed(@history().0)) { 0 } else { 1 }
+}
+
+// The report's lines, without the blank ones and with one space between words.
+pub fn Case.report(self) -> List<Text> {
+  (history, _) = @history()
+  fixed = @flaws.count(flaw => flaw.is_fixed(history))
+  var lines: List<Text> = ["Fixed as of {time_text(hour_after(history))}: {fixed} of 3 advisories"]
+  for index, flaw in @flaws {
+    is_held = not flaw.holdouts(history).is_empty()
+    lines.append([
+      "A{index} ({flaw.library.name}): {phase_text(flaw, history)}",
+      "Published {time_text(flaw.published)}",
+      "Fixed in {flaw.fix}",
+      "On disk {version_text(on_disk(history, flaw.library))}",
+      "Wait for installation {wait_text(flaw.hours_to_install(history), flaw.is_on_disk(history))}",
+      "Wait for a restart {wait_text(flaw.hours_to_restart(history), is_held)}",
+    ])
+    lines += section("WHEN EVENT RESULT", change_lines(flaw, history))
+    lines += section(
+      "SERVICE WAIT FOR A RESTART STATE",
+      model.services.filter_map(service => service_line(flaw, history, service)),
+    )
+    lines += section("HOLDOUT SERVICE PROGRAM STARTED HOLDS", holdout_lines(flaw, history))
+  }
+
+  lines
+}
+
+fn section(heading: Str, take rows: List<Text>) -> List<Text> {
+  if not rows.is_empty() { rows.insert(0, heading) }
+  rows
+}
+
+fn change_lines(flaw: Flaw, history: [Step]) -> List<Text> {
+  var lines = List<Text>()
+  for index, step in history {
+    phase = phase_text(flaw, history[..index + 1])
+    if phase == phase_text(flaw, history[..index]) { continue }
+    cause = match step {
+      :wait_an_hour => panic("waiting changes no phase")
+      :install(_, version) => "{version} installed"
+      :remove(_) => "library removed"
+      :boot => "reboot"
+      :run_server(pid, _) => "process {pid} started server"
+      :run_shell(pid) => "process {pid} started shell"
+      :fork(parent, child) => "process {parent} forked {child}"
+      :reload(pid, _) => "process {pid} reloaded"
+      :exit(pid) => "process {pid} exited"
+    }
+
+    lines.push("{time_text(hour_after(history[..index]))} {cause} {phase}")
+  }
+
+  lines
+}
+
+fn service_line(flaw: Flaw, history: [Step], service: Str) -> Text? {
+  pasts = List.filled_by(history.size + 1, size => history[..size])
+  if pasts.all(past => flaw.holdouts(past, service).is_empty()) { return none }
+  count = flaw.holdouts(history, service).size
+  state = match count {
+    0 if flaw.is_on_disk(history) => "would load the old copy again"
+    0 => {
+      last_open = pasts.last_where(past => not flaw.is_fixed(past, service))
+        else panic("it has held an old copy")
+      "fixed at {time_text(hour_after(last_open))}"
+    }
+    1 => "old copy in 1 process"
+    else => "old copy in {count} processes"
+  }
+
+  "{service} {wait_text(flaw.hours_to_restart(history, service), count > 0)} {state}"
+}
+
+fn holdout_lines(flaw: Flaw, history: [Step]) -> List<Text> {
+  flaw.holdouts(history).map(pid => {
+    process = running(history, pid, flaw.library) else panic("a holdout is running")
+    held = version_text(process.version)
+    "{pid} {process.service()} {process.program} {time_text(process.started)} {held}"
+  })
+}
+
+fn phase_text(flaw: Flaw, history: [Step]) -> Str {
+  if flaw.is_fixed(history) { return "fixed" }
+  if flaw.is_on_disk(history) { "fix not installed" } else { "patched but still running" }
+}
+
+fn version_text(version: Int) -> Text {
+  if version == model.unknown { return "unknown version" }
+  if version == model.no_copy { "none" } else { "{version}" }
+}
+
+fn wait_text(hours: Int, is_unfinished: Bool) -> Text {
+  "{hours}{if hours == 0 { "s" } else { "h" }}{if is_unfinished { " so far" } else { "" }}"
+}
