@@ -35,6 +35,19 @@ test "an upgrade that fails installs nothing" {
   expect read_in_berlin(log) == [(hour(1), install_ssl("1"))]
 }
 
+test "triggers count as installed, and lines that don't say what's on disk add no record" {
+  when = "1970-01-01 02:00:00"
+  for state in ["triggers-awaited", "triggers-pending"] {
+    expect read_in_berlin("{when} status {state} ssl 2") == [(hour(1), install_ssl("2"))]
+  }
+
+  for action in ["install", "trigproc", "disappear", "purge"] {
+    expect read_in_berlin("{when} {action} ssl 2 <none>").is_empty()
+  }
+
+  expect read_in_berlin("1970-01-01T02:00:00+01:00 status half-installed ssl 2").is_empty()
+}
+
 test "a local time is never guessed at" {
   line = "2026-10-25 02:30:00 status installed ssl 1"
   expect refusal(() => logs.read_package_log(source_of(line)))

@@ -105,6 +105,50 @@ test "a service that dpkg restarts while it configures the package gets the fix"
   })
 }
 
+// Runs the command on logs of 2 March 2026, whose lines are given without the date. ssl's advisory
+// is published at 09:00, and version 2 fixes it.
+fn run_on_day(package_lines: [Str], process_lines: [Str]) -> CommandResult {
+  write_file("advisories", "A 2026-03-02T09:00:00Z ssl 2\n")
+  write_file("programs", "server ssl\n")
+  write_file("packages", package_lines.map(line => "2026-03-02T{line}\n").join(""))
+  write_file("processes", process_lines.map(line => "2026-03-02T{line}\n").join(""))
+  run_command(inputs)
+}
+
+test "a microsecond decides which copy a process gets, whatever the offsets" with scenarios {
+  (started, exit_code) = each(("11:00:00.499999+01:00", 1), ("09:00:00.500001-01:00", 0))
+  with_example(() => {
+    run = run_on_day(
+      ["08:00:00Z install ssl 1", "10:00:00.5Z upgrade ssl 2"],
+      ["{started} start 1 server"],
+    )
+    expect run.exit_code == exit_code
+  })
+}
+
+test "a start is warned of for the rest of the second in which its library changed" with scenarios {
+  changes: List<Str> = [
+    "08:00:00Z install ssl 1",
+    each("10:00:00Z upgrade ssl 2", "10:00:00Z remove ssl"),
+  ]
+  with_example(() => {
+    expect run_on_day(changes, ["10:00:00.999Z start 1 server"]).stderr
+      .contains("processes:1: process 1 loads ssl in the second that it changed")
+    expect run_on_day(changes, ["10:00:01Z start 1 server"]).stderr == ""
+  })
+}
+
+test "package logs that begin late, or are out of order, are warned of" with scenarios {
+  reboot: List<Str> = ["12:00:00Z reboot"]
+  with_example(() => {
+    expect run_on_day(["09:00:00Z install ssl 2"], reboot).stderr == ""
+    expect run_on_day(["09:00:01Z install ssl 2"], reboot).stderr
+      .contains("the package logs don't mention ssl before A was published")
+    expect run_on_day(["10:00:00Z upgrade ssl 2", "08:00:00Z install ssl 1"], reboot).stderr
+      .contains("packages:2: time goes backward here")
+  })
+}
+
 fn refused(message: Str) -> CommandResult {
   CommandResult { exit_code: 2, stderr: "holdouts: {message}\n" }
 }

@@ -67,6 +67,12 @@ test "a service is never said to have been fixed at a time when the old copy was
   }
 }
 
+test "copies are listed in the order of their processes' ids" {
+  report = copies_report(audited([start_server(10), start_server(9)]).machine)
+  expect report.lines().last_items(4).filter_map(line => line.words().first())
+    == ["9", "9", "10", "10"]
+}
+
 test "a wait is written in whole seconds, without its empty units" {
   expect duration_text(0s) == "0s" and duration_text(999ms) == "under 1s"
   expect duration_text(24h - 1ms) == "23h 59m 59s" and duration_text(400 * 24h + 1m) == "400d 1m"

@@ -5,8 +5,8 @@ fn parsed(text: Str) -> Version {
 test "versions are in Debian's order" {
   rising = [
     "0.9", "1.0~~", "1.0~rc1", "1.0", "1.0-1~deb12u1", "1.0-1", "1.0-1+deb12u2", "1.0-1+deb12u10",
-    "1.0-2", "1.0a", "1.0z", "1.0+git", "1.0-1-1", "1.0.0", "1.9", "1.10",
-    "1.99999999999999999999998", "1.99999999999999999999999", "1:0.1", "10:0",
+    "1.0-2", "1.0Z", "1.0a", "1.0z", "1.0+git", "1.0-1-1", "1.0.0", "1.9", "1.10",
+    "1.99999999999999999999998", "1.99999999999999999999999", "1:0.1", "1:2:3", "10:0",
   ]
   for i, left in rising {
     for j, right in rising { expect parsed(left).is_before(parsed(right)) == (i < j) }
