@@ -155,15 +155,11 @@ pub proof fn service_count_is_exact(audit: Audit, index: Size, service: Text) {
 
   spec counted =
     watch.holders.service_of.keys().filter(pid => watch.holders.service_of.get(pid) == service)
-  prove counted.size == watch.holders.count_of(service)
   prove running.all_distinct(pid => pid)
-  prove counted.all_distinct(pid => pid)
   prove every pid in running { counted.has(pid) }
   prove every pid in counted { running.has(pid) } by {
-    prove watch.holders.service_of.get(pid) == service
     prove pid >= 0 and watch.mirrors(audit.machine)
     prove audit.machine.processes.has(pid)
-    prove audit.machine.processes.keys().has(pid)
   }
 
   // The two lists have the same ids, and neither repeats one.

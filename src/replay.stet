@@ -40,8 +40,6 @@ pub fn Replay.new(
   records = merged(packages, processes)
   for index, record in records {
     invariant replay.audit.applied == events_due(records[..index], until)
-    invariant if replay.audit.applied.last() is some(last) { replay.audit.now == last.0 }
-    invariant replay.audit.is_watching(advisories)
 
     if until is some(end) and record.at > end { break }
     replay.play(record)
