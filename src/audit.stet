@@ -28,9 +28,12 @@ pub type Audit {
   }
 
 pub fn Audit.new(advisories: [Advisory]) -> Audit {
-  // Each advisory has a watch, whose waits begin at zero.
+  // Each advisory has a watch, whose waits begin at zero, with no history and no services.
   claim result.is_watching(advisories)
   claim every watch in result.watches { watch.install_wait == 0s and watch.restart_wait == 0s }
+  claim every watch in result.watches {
+    watch.milestones.is_empty() and watch.holders.tallies.is_empty()
+  }
 
   // At first nothing runs, and no library's version is known.
   claim result.applied.is_empty() and result.machine.processes.is_empty()
