@@ -6,6 +6,7 @@
 - **What if the fix was installed before the advisory came out?** The wait for installation is zero, and the wait for a restart still runs from the installation.
 - **When was a service fixed, if it stopped before the fix was installed?** At the installation, since until then it would have loaded the old copy again. "Fixed at" is the time since which neither the disk nor any of its processes has had an old copy, so a rollback and a new installation move it too.
 - **What if a package changes and a process starts at the same time?** The package change comes first, since installers restart services at once. That could hide a holdout, so the command warns of it.
+- **Should an empty list of advisories be refused?** It gives "0 of 0 advisories" and exit code 0, so a list that failed to export looks like a clean machine to a script.
 - **What do the inputs look like?** The spec gives no formats and no order of versions. README.md gives the formats, and versions are ordered as Debian orders them. One run covers one machine.
 
 ## Rules that must always hold
@@ -25,8 +26,11 @@
 - An advisory that's published after the report's time is still reported, with no wait for installation yet.
 - A program that has several lines uses the libraries of all of them. A reload may name a library that isn't among them.
 - Process records with the same time keep their order. Records that are out of order are sorted, with a warning.
+- A process that loads a library at or after its change, within the same second, gets a warning. One that's logged earlier in that second doesn't.
+- Lines after `--at` still have to be understood, but aren't replayed.
 - A fork or a reload by a process that isn't running is refused, and so are process logs with no records.
 - An exit by a process that isn't running only gets a warning. So does a fork that reuses a running process's id, which ends that process.
 - In a dpkg.log, a version is on disk from when it's unpacked. A local time that a clock change repeats or skips is refused, until it's rewritten with an offset.
 - A name with a control character is refused. So is a carriage return inside a line, even in a comment.
+- Every time, including `--at`, has to be in the years 0 to 9999, in UTC.
 - Waits are measured in microseconds, and printed in whole seconds, rounded down.

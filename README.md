@@ -59,14 +59,35 @@ Begin the package log with a line for each library that was already there, or el
 A package log may also be a `dpkg.log`. Its times are local, so add the machine's zone, as in `--zone Europe/Berlin`. Its names include the architecture, as in `libssl3:amd64`.
 
 ## What's proved, and what's tested
-Proved, for any sequence of events once they've been read and put in order:
-- A package change never changes a running process. Nor does anything that another process does, apart from a fork that reuses its id.
-- A forked child gets its parent's copies and service. A new program gets what's on disk, and a reload replaces just the copies that it names.
-- An exit ends its process, and a reboot ends them all.
-- An advisory's holdouts are exactly the running processes with an old copy. It counts as fixed exactly when there are none and the copy on disk isn't old. A service's count of holdouts is never zero while it has one.
-- A copy of unknown version always counts as old, and a copy of the fixed version never does.
-- A stretch of time that's added to the waits goes only to the wait whose step is missing. If the advisory was already published and isn't fixed, all of that stretch is added.
+These are proved for any records and advisories, once they've been read.
 
-Only tested: reading the files and refusing bad lines, the order of versions (and so which known copies are old), merging the logs and feeding in their events and the time between them, each service's own wait, the warnings, the printed report and the exit codes. The holdouts and all the waits are also compared with a slow model, on generated histories.
+**Records and processes**
+- The logs are merged by time. In a tie, package changes come first and each log keeps its order. Each record up to the report's time is applied once, and no later one is.
+- A package change never changes a running process. Nor does anything that another process does, apart from a fork that reuses its id.
+- A forked child gets its parent's copies, program and service. A new program gets what's on disk, and a reload replaces just the copies that it names.
+- After a start, a process is in the service that the start names, or else the one that was already named for it, or else goes by its program's name. A reload never changes its service.
+- An exit ends its process, and a reboot ends them all.
+
+**What counts as fixed**
+- A copy is old exactly when its version is unknown or comes before the fix. So an upgrade never makes a fixed copy old.
+- An advisory's holdouts are exactly the running processes with an old copy, and each service's count is the number of those that are its own.
+- An advisory, or a listed service, gets the word "fixed" exactly when it has no holdout and the copy on disk isn't old. A service's "fixed at" is the time of the event that last made it so.
+- An advisory's history has just the events that changed its result, with their times.
+- A row is made for every holdout, and for every service that ever held an old copy.
+
+**The waits**
+- They begin at zero, and only time adds to them. Every advisory gets all the time between records, in the wait that's described above and in no other.
+- A service's wait is all the time in which the copy on disk wasn't old and one of its own processes held an old one. It lies between zero and its advisory's wait for a restart.
+
+**The exit code,** once the options are accepted
+- It's 2, with no report, if a file can't be read or its reader refuses it. It's 3 if writing the report fails. Otherwise it's 1 if any advisory has an old copy left, on disk or in a process, and 0 if none has.
+
+The proofs stop here, and the rest is only tested:
+- **Reading:** turning lines into records, deciding which lines are bad, and handing each file's records to the merge. Rule 7 of NOTES.md rests on these tests.
+- **The order of versions.** The proofs use the program's own order. That it's Debian's is only tested.
+- **Printing:** writing out times, waits and counts, the other cells of the rows, and putting the rows together into the report. Also `--copies` and the warnings.
+- **That the command finishes.** The proofs are about runs that don't crash. Indexes and counts are checked at run time, and so is that the replay's clock never goes backward.
+
+The tests compare the whole report and the exit code with a slow model. Its made-up logs cover two libraries, are unsorted, split over files and full of ties, and are run with and without `--at`.
 
 The logs are held in memory. A million records against 100 advisories took about 6 seconds and 170 MB.
