@@ -43,3 +43,10 @@ test "any byte before a comment gives a name, a blank line or a refusal" {
   programs = read_programs(source_of(line)) catch _ { return }
   expect programs.all((name, program) => not name.is_empty() and not program.libraries.has("#"))
 }
+
+test "a list with a pasted no-break space, or joined from files with byte-order marks, is refused" {
+  expect refusal(() => read_programs(source_of("web ssl\u{a0}zlib\n")))
+    == "in:1: the line has the invisible character U+00A0"
+  expect refusal(() => read_programs(source_of("\u{feff}web zlib\n\u{feff}web ssl\n")))
+    == "in:2: the line has the invisible character U+FEFF"
+}
