@@ -1,3 +1,4 @@
+import unicode
 import ./samples { hour, refusal, source_of, version_of }
 
 test "a program's lines add up, and it may use no library" {
@@ -49,4 +50,21 @@ test "a list with a pasted no-break space, or joined from files with byte-order 
     == "in:1: the line has the invisible character U+00A0"
   expect refusal(() => read_programs(source_of("\u{feff}web zlib\n\u{feff}web ssl\n")))
     == "in:2: the line has the invisible character U+FEFF"
+}
+
+test "a character that can't be seen never changes which libraries a program uses" {
+  for code in 0..0x110000 {
+    char = Char.of(u32(code)) else continue
+    if char == '\n' or not (char.is_space() or unicode.is_default_ignorable(char)) { continue }
+    gap = if char.is_space() { "{char}" } else { "{char} " }
+    for line in [
+      "{char}web ssl zlib",
+      "web{gap}ssl zlib",
+      "web ssl{gap}zlib",
+      "web ssl zlib{char}",
+    ] {
+      programs = read_programs(source_of("sh\n{line}\n")) catch _ { continue }
+      expect programs.keys() == ["sh", "web"] and programs["web"].libraries == ["ssl", "zlib"]
+    }
+  }
 }
