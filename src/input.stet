@@ -1,5 +1,6 @@
 // What the input files have in common: each is lines of words, with blank lines and # comments.
 import time
+import unicode
 import ./version { Version }
 
 pub data Source { name: Text, contents: List<u8> }
@@ -36,12 +37,22 @@ fn words_of(line: [u8]) -> List<Str> {
   var words = text.words().list()
   if words.find_where(word => word.starts_with("#")) is some(comment) { words.truncate(comment) }
 
-  // Names are printed in the report, where a control character could hide a holdout.
-  if words.any(word => word.chars.any(char => char.is_unsafe_to_print())) {
-    fail Mistake { reason: "the line has a control character" }
+  for word in words {
+    for char in word.chars { check_visible(char) }
   }
 
   words
+}
+
+fn check_visible(char: Char) {
+  // Names are printed in the report, where a control character could hide a holdout.
+  if char.is_unsafe_to_print() { fail Mistake { reason: "the line has a control character" } }
+
+  // A name with one of these looks right, but wouldn't match the same name in another line.
+  if char.is_space() or unicode.is_default_ignorable(char) {
+    code = Int(char).hex(4).upper_ascii()
+    fail Mistake { reason: "the line has the invisible character U+{code}" }
+  }
 }
 
 pub fn read_time(word: Str) -> Moment {
