@@ -230,3 +230,12 @@ test "the whole report and the exit code agree with the slow model" (seed: u64) 
     expect run.exit_code == case.exit_code()
   })
 }
+
+test "a library that's misspelled for just one program is warned of" with scenarios {
+  with_example(() => {
+    write_file("programs", programs.utf8_lossy().replace("nginx    libssl3 ", "nginx    libssl3, "))
+    expect run_command(inputs).stderr
+      == "holdouts: warning: no package log or advisory mentions these libraries of the listed "
+        + "programs, so check their spelling: 'libssl3,'\n"
+  })
+}
