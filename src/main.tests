@@ -239,3 +239,25 @@ test "a library that's misspelled for just one program is warned of" with scenar
         + "programs, so check their spelling: 'libssl3,'\n"
   })
 }
+
+test "no slip of a key in a program's library changes the report unannounced" (seed: u64)
+    with scenarios {
+  var rng = random.new(seed)
+  var lines = programs.utf8_lossy()
+    .lines()
+    .filter(line => not line.starts_with("#"))
+    .map(line => line.words().map(word => "{word}"))
+  edit words = lines[rng.below(4)]
+  edit library = words[1 + rng.below(words.size - 1)]
+
+  // A character is added, dropped or replaced.
+  at = rng.below(library.size + 1)
+  typed =
+    rng.choice(["", " ", ",", ";", "\"", "L", "3", "é", ":amd64"]) else panic("there's a choice")
+  library = "{library[..at]}{typed}{library[min(at + rng.below(2), library.size)..]}"
+  with_example(() => {
+    write_file("programs", lines.map(line => line.join(" ")).join("\n"))
+    run = run_command(inputs)
+    expect run.stdout == example_report.utf8_lossy() or run.stderr != ""
+  })
+}
