@@ -25,6 +25,7 @@
 - An advisory may have a line for each of several libraries, and each line is reported and counted by itself. Two lines for the same library are refused.
 - An advisory that's published after the report's time is still reported, with no wait for installation yet.
 - A program that has several lines uses the libraries of all of them. A reload may name a library that isn't among them.
+- A warning asks about a library's spelling if an advisory is about it and no program uses it, or if a program uses it and no package log or advisory mentions it.
 - Process records with the same time keep their order. Records that are out of order are sorted, with a warning.
 - A process that loads a library at or after its change, within the same second, gets a warning. One that's logged earlier in that second doesn't.
 - Lines after `--at` still have to be understood, but aren't replayed.

@@ -21,3 +21,9 @@ pub fn Event.subject(self) -> Pid? {
     :install(_, _) | :remove(_) | :boot => none
   }
 }
+
+// The library that the event puts on disk or removes, if it's a package change.
+pub fn Event.library(self) -> Str? {
+  if self is :install(library, _) | :remove(library) { return library }
+  none
+}

@@ -40,11 +40,28 @@ pub fn read_advisories(source: Source) -> List<Advisory> {
   advisories.values()
 }
 
-// A library that the two lists spell differently would seem to have no holdouts.
-pub fn unused_library_warnings(advisories: [Advisory], programs: Programs) -> List<Text> {
+// A library that the inputs spell differently would seem to have no holdouts. `logged` has the
+// libraries that the package logs mention.
+pub fn spelling_warnings(
+  advisories: [Advisory],
+  programs: Programs,
+  logged: Set<Text>,
+) -> List<Text> {
   var used = Set<Text>()
   for _, program in programs { used.extend(program.libraries) }
-  advisories
+  var warnings = advisories
     .filter(advisory => not used.has(advisory.library))
     .map(advisory => "no listed program uses {advisory.library}, which {advisory.name} is about")
+
+  advised = Set.of(advisories.map(advisory => advisory.library))
+  strays = used.keys().filter(library => not logged.has(library) and not advised.has(library))
+  if not strays.is_empty() {
+    names = strays.map(library => "'{library}'").join(" ")
+    warnings.push(
+      "no package log or advisory mentions these libraries of the listed programs, "
+        + "so check their spelling: {names}"
+    )
+  }
+
+  warnings
 }

@@ -55,8 +55,9 @@ fn replay_files(options: Options) -> Replay {
 
   // A log that failed to export would otherwise look like a machine with no holdouts.
   if processes.is_empty() { fail NoProcessRecords {} }
+  logged = Set<Text>.of(packages.filter_map(record => record.event.library()))
   replay = Replay(advisories, packages, processes, options.at)
-  for warning in lists.unused_library_warnings(advisories, programs) + replay.warnings {
+  for warning in lists.spelling_warnings(advisories, programs, logged) + replay.warnings {
     io.print_error("holdouts: warning: {warning}")
   }
 

@@ -82,9 +82,7 @@ fn disorder(records: [Record]) -> Text? {
 
 fn missing_baseline(advisory: Advisory, packages: [Record]) -> Text? {
   for record in packages {
-    if record.at <= advisory.published
-        and record.event is :install(library, _) | :remove(library)
-        and library == advisory.library {
+    if record.at <= advisory.published and record.event.library() == advisory.library {
       return none
     }
   }
