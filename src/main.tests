@@ -138,6 +138,19 @@ test "a start is warned of for the rest of the second in which its library chang
   })
 }
 
+test "a start that's logged just before a rollback, in the same second, is warned of"
+    with scenarios {
+  with_example(() => {
+    run = run_on_day(
+      ["08:00:00Z install ssl 2", "10:00:00.5Z rollback ssl 1", "11:00:00Z upgrade ssl 2"],
+      ["08:00:00Z reboot", "10:00:00Z start 1 server"],
+    )
+    expect run.stderr
+      == "holdouts: warning: processes:2: process 1 loads ssl in the second that "
+        + "it changed, and is taken to come before the change\n"
+  })
+}
+
 test "package logs that begin late, or are out of order, are warned of" with scenarios {
   reboot: List<Str> = ["12:00:00Z reboot"]
   with_example(() => {
