@@ -9,17 +9,14 @@ fn records_of(events: [(Int, Event)]) -> List<Record> {
   })
 }
 
+fn ssl_advisory() -> Advisory {
+  Advisory { name: "A", published: hour(10), library: "ssl", fixed_in: version_of("2").value }
+}
+
 // ssl 1 is installed at hour 0, the advisory is from hour 10, and its fix is installed at hour 12.
 fn replayed(processes: [(Int, Event)], until: Moment? = none) -> Replay {
-  advisory = Advisory {
-    name: "A",
-    published: hour(10),
-    library: "ssl",
-    fixed_in: version_of("2").value,
-  }
-
   Replay(
-    [advisory],
+    [ssl_advisory()],
     records_of([(0, install_ssl("1")), (12, install_ssl("2"))]),
     records_of(processes),
     until,
@@ -86,4 +83,44 @@ test "copies from before the package logs count as old, with one warning" {
     "log:1: process 1 loads ssl before the package logs give its version, "
       + "and all such copies count as old",
   ]
+}
+
+// Quarters of a second, over three seconds.
+type Tick = Int where 0 <= it < 12
+type Release = Int where 1 <= it <= 3
+
+// ssl 2 is the fix. Each log's times are rounded down to a number of ticks.
+fn replayed_in_ticks(
+  changes: [(Tick, Release)],
+  loads: [(Tick, Bool)],
+  package_ticks: Int,
+  process_ticks: Int,
+) -> Replay {
+  var packages = records_of([(0, install_ssl("2"))]), processes = records_of([(1, start_server(1))])
+  place = packages[0].place
+  for (tick, release) in changes.sorted() {
+    at = hour(2) + (tick - tick % package_ticks) * 250ms
+    packages.push(Record { at, event: install_ssl("{release}"), place })
+  }
+
+  for (tick, is_reload) in loads.sorted() {
+    at = hour(2) + (tick - tick % process_ticks) * 250ms
+    processes.push(Record {
+      at,
+      event: if is_reload { :reload(1, ["ssl"]) } else { start_server(2) },
+      place,
+    })
+  }
+
+  Replay([ssl_advisory()], packages, processes, none)
+}
+
+test "a log in whole seconds gives the same holdouts as an exact one, or else a warning" (
+  changes: [(Tick, Release); 2],
+  loads: [(Tick, Bool); 2],
+) {
+  exact = replayed_in_ticks(changes, loads, 1, 1)
+  rounded = replayed_in_ticks(changes, loads, each(1, 4), each(1, 4))
+  expect rounded.holdouts().sorted() == exact.holdouts().sorted()
+    or rounded.warnings.any(warning => warning.contains("in the second that it changed"))
 }
