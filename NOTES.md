@@ -27,7 +27,7 @@
 - A program that has several lines uses the libraries of all of them. A reload may name a library that isn't among them.
 - A warning asks about a library's spelling if an advisory is about it and no program uses it, or if a program uses it and no package log or advisory mentions it.
 - Process records with the same time keep their order. Records that are out of order are sorted, with a warning.
-- A process that loads a library at or after its change, within the same second, gets a warning. One that's logged earlier in that second doesn't.
+- A process that loads a library in the second that it changes gets a warning, whichever is logged first.
 - Lines after `--at` still have to be understood, but aren't replayed.
 - A fork or a reload by a process that isn't running is refused, and so are process logs with no records.
 - An exit by a process that isn't running only gets a warning. So does a fork that reuses a running process's id, which ends that process.

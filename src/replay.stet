@@ -4,12 +4,15 @@ import ./audit { Audit }
 import ./events { Event, Pid }
 import ./input { BadLine }
 import ./logs { Record }
-import ./machine { LibraryCopy }
+import ./machine { Disk, LibraryCopy }
+
+// For each second, the libraries that change on disk in it, and when they first do.
+type ChangesBySecond = Map<Int, Map<Text, Moment>>
 
 pub type Replay {
   pub readonly audit: Audit,
   pub readonly warnings: List<Text>,
-  last_change: Map<Text, Moment> = Map(),
+  changes: ChangesBySecond,
   // The advisories' libraries that no process has yet loaded at an unknown version.
   never_unknown: Set<Text>,
 }
@@ -36,8 +39,9 @@ pub fn Replay.new(
   warnings = [disorder(packages), disorder(processes)].filter_map(warning => warning)
     + advisories.filter_map(advisory => missing_baseline(advisory, packages))
   never_unknown = Set.of(advisories.map(advisory => advisory.library))
-  var replay = Replay { audit: Audit(advisories), warnings, never_unknown }
   records = merged(packages, processes)
+  changes = changes_by_second(records)
+  var replay = Replay { audit: Audit(advisories), warnings, changes, never_unknown }
   for index, record in records {
     invariant replay.audit.applied == events_due(records[..index], until)
 
@@ -91,14 +95,30 @@ fn missing_baseline(advisory: Advisory, packages: [Record]) -> Text? {
     + "so it counts as old until they do"
 }
 
+fn changes_by_second(records: [Record]) -> ChangesBySecond {
+  var changes = ChangesBySecond(), disk = Disk {}
+  for record in records {
+    (library, new_copy) = match record.event {
+      :install(library, version) => (library, LibraryCopy.known(version))
+      :remove(library) => (library, LibraryCopy.absent)
+      else => continue
+    }
+
+    // dpkg repeats a version at each stage of its installation.
+    if disk.copy_of(library) == new_copy { continue }
+    disk.copies[library] = new_copy
+    _ = changes.get_or_insert(record.at.seconds(), Map()).get_or_insert(library, record.at)
+  }
+
+  changes
+}
+
 fn Replay.play(edit self, record: Record) {
   claim if succeeds {
     @audit.now == record.at and @audit.applied == old @audit.applied + [(record.at, record.event)]
   }
 
   match record.event {
-    :install(library, version) => @note_change(record.at, library, :known(version))
-    :remove(library) => @note_change(record.at, library, :absent)
     :start(pid, program, _) => @check_loads(record, pid, program.libraries)
     :reload(pid, libraries) => @check_loads(record, pid, libraries)
     :fork(_, child) => if @audit.machine.processes.has(child) {
@@ -109,7 +129,7 @@ fn Replay.play(edit self, record: Record) {
     :exit(pid) => if not @audit.machine.processes.has(pid) {
       @warnings.push("{record.place}: process {pid} exits, but wasn't known to be running")
     }
-    :boot => {}
+    :install(_, _) | :remove(_) | :boot => {}
   }
 
   @audit.advance(record.at)
@@ -121,24 +141,23 @@ fn Replay.play(edit self, record: Record) {
   }
 }
 
-// dpkg repeats a version at each stage of its installation.
-fn Replay.note_change(edit self, at: Moment, library: Str, new_copy: LibraryCopy) {
-  if @audit.machine.disk.copy_of(library) != new_copy { @last_change[library] = at }
-}
-
 fn Replay.check_loads(edit self, record: Record, pid: Pid, libraries: [Text]) {
   for library in libraries {
-    doubt = match @last_change.get(library) {
-      // Many logs only give whole seconds, so within one they can't show which came first.
-      some(changed) if changed.seconds() == record.at.seconds() =>
-        "in the second that it changed, and is taken to come after the change"
-      none if @never_unknown.has(library) => {
-        @never_unknown.swap_remove(library)
-        "before the package logs give its version, and all such copies count as old"
-      }
-      else => continue
+    // Many logs only give whole seconds, so within one they can't show which came first.
+    if @changes.get(record.at.seconds())?.get(library) is some(changed) {
+      side = if record.at < changed { "before" } else { "after" }
+      @warnings.push(
+        "{record.place}: process {pid} loads {library} in the second that it changed, "
+          + "and is taken to come {side} the change"
+      )
     }
 
-    @warnings.push("{record.place}: process {pid} loads {library} {doubt}")
+    if @never_unknown.has(library) and @audit.machine.disk.copy_of(library) == :unknown {
+      @never_unknown.swap_remove(library)
+      @warnings.push(
+        "{record.place}: process {pid} loads {library} before the package logs give its version, "
+          + "and all such copies count as old"
+      )
+    }
   }
 }
