@@ -162,6 +162,18 @@ test "package logs that begin late, or are out of order, are warned of" with sce
   })
 }
 
+test "process logs that begin after the fix, or after the report's time, are warned of"
+    with scenarios {
+  with_example(() => {
+    run = run_on_day(["08:00:00Z install ssl 1", "10:00:00Z upgrade ssl 2"], ["12:00:00Z reboot"])
+    expect run.stderr
+      == "holdouts: warning: packages:2: the fix for A comes before the process logs "
+        + "begin, so its wait for a restart may be too short\n"
+    expect run_command("{inputs} --at 2026-03-02T11:00:00Z").stderr
+      == "holdouts: warning: the process logs begin after the report's time, so they show no holdouts\n"
+  })
+}
+
 fn refused(message: Str) -> CommandResult {
   CommandResult { exit_code: 2, stderr: "holdouts: {message}\n" }
 }
