@@ -124,3 +124,26 @@ test "a log in whole seconds gives the same holdouts as an exact one, or else a 
   expect rounded.holdouts().sorted() == exact.holdouts().sorted()
     or rounded.warnings.any(warning => warning.contains("in the second that it changed"))
 }
+
+type Hour = Int where 1 <= it <= 8
+
+test "leaving out the process records before a reboot changes no wait or result, or else is warned of" (
+  first_release: Release,
+  changes: [(Hour, Release?); 3],
+  starts: [Hour; 2],
+  reboot: Hour,
+  until: Hour?,
+) {
+  later = changes.sorted_by(change => change.0).map(((at, release)) => {
+    (at * 2, if release is some(number) { install_ssl("{number}") } else { Event.remove("ssl") })
+  })
+
+  packages = records_of([(0, install_ssl("{first_release}"))][..] + later)
+  earlier = starts.sorted().filter(at => at <= reboot).map(at => (at * 2 - 1, start_server(at)))
+  end = until.map(at => hour(at * 2))
+  whole = Replay([ssl_advisory()], packages, records_of(earlier + [(reboot * 2, :boot)]), end)
+  cut = Replay([ssl_advisory()], packages, records_of([(reboot * 2, :boot)]), end)
+  expect (cut.audit.watches[0].restart_wait, cut.audit.watches[0].phase())
+      == (whole.audit.watches[0].restart_wait, whole.audit.watches[0].phase())
+    or cut.warnings.any(warning => warning.contains("the process logs begin"))
+}
