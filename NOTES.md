@@ -28,6 +28,7 @@
 - A warning asks about a library's spelling if an advisory is about it and no program uses it, or if a program uses it and no package log or advisory mentions it.
 - Process records with the same time keep their order. Records that are out of order are sorted, with a warning.
 - A process that loads a library in the second that it changes gets a warning, whichever is logged first.
+- Process logs that begin after the report's time get a warning. So does each advisory whose fix replaced a known old copy before they begin.
 - Lines after `--at` still have to be understood, but aren't replayed.
 - A fork or a reload by a process that isn't running is refused, and so are process logs with no records.
 - An exit by a process that isn't running only gets a warning. So does a fork that reuses a running process's id, which ends that process.

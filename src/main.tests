@@ -134,7 +134,7 @@ test "a start is warned of for the rest of the second in which its library chang
   with_example(() => {
     expect run_on_day(changes, ["10:00:00.999Z start 1 server"]).stderr
       .contains("processes:1: process 1 loads ssl in the second that it changed")
-    expect run_on_day(changes, ["10:00:01Z start 1 server"]).stderr == ""
+    expect run_on_day(changes, ["08:00:00Z reboot", "10:00:01Z start 1 server"]).stderr == ""
   })
 }
 

@@ -2,9 +2,12 @@
 import ./advisory { Advisory }
 import ./audit { Audit }
 import ./events { Event, Pid }
-import ./input { BadLine }
+import ./input { BadLine, Place }
 import ./logs { Record }
 import ./machine { Disk, LibraryCopy }
+
+// A package record that left another copy on disk than was there.
+data Change { at: Moment, place: Place, library: Text, from: LibraryCopy, to: LibraryCopy }
 
 // For each second, the libraries that change on disk in it, and when they first do.
 type ChangesBySecond = Map<Int, Map<Text, Moment>>
@@ -36,12 +39,23 @@ pub fn Replay.new(
 
   claim if succeeds { result.audit.is_watching(advisories) }
 
-  warnings = [disorder(packages), disorder(processes)].filter_map(warning => warning)
+  var warnings = [disorder(packages), disorder(processes)].filter_map(warning => warning)
     + advisories.filter_map(advisory => missing_baseline(advisory, packages))
   never_unknown = Set.of(advisories.map(advisory => advisory.library))
+  first_process = processes.min_by(record => record.at)?.at
   records = merged(packages, processes)
-  changes = changes_by_second(records)
-  var replay = Replay { audit: Audit(advisories), warnings, changes, never_unknown }
+  changes = disk_changes(records)
+  if first_process is some(begins) {
+    warnings += late_beginning(begins, advisories, changes, until)
+  }
+
+  var replay = Replay {
+    audit: Audit(advisories),
+    warnings,
+    changes: by_second(changes),
+    never_unknown,
+  }
+
   for index, record in records {
     invariant replay.audit.applied == events_due(records[..index], until)
 
@@ -95,22 +109,57 @@ fn missing_baseline(advisory: Advisory, packages: [Record]) -> Text? {
     + "so it counts as old until they do"
 }
 
-fn changes_by_second(records: [Record]) -> ChangesBySecond {
-  var changes = ChangesBySecond(), disk = Disk {}
+// Until the process logs begin, a machine looks as though nothing were running.
+fn late_beginning(
+  begins: Moment,
+  advisories: [Advisory],
+  changes: [Change],
+  until: Moment?,
+) -> List<Text> {
+  if until is some(end) and end < begins {
+    return ["the process logs begin after the report's time, so they show no holdouts"]
+  }
+
+  // A library's first record only says what was already there.
+  unwatched = changes.filter(change => change.at < begins and change.from != :unknown)
+  advisories.filter_map(advisory => {
+    fix = try unwatched.first_where(change => {
+      change.library == advisory.library
+        and advisory.is_old(change.from)
+        and not advisory.is_old(change.to)
+    })
+
+    "{fix.place}: the fix for {advisory.name} comes before the process logs begin, "
+      + "so its wait for a restart may be too short"
+  })
+}
+
+fn disk_changes(records: [Record]) -> List<Change> {
+  var changes = List<Change>(), disk = Disk {}
   for record in records {
-    (library, new_copy) = match record.event {
+    (library, to) = match record.event {
       :install(library, version) => (library, LibraryCopy.known(version))
       :remove(library) => (library, LibraryCopy.absent)
       else => continue
     }
 
     // dpkg repeats a version at each stage of its installation.
-    if disk.copy_of(library) == new_copy { continue }
-    disk.copies[library] = new_copy
-    _ = changes.get_or_insert(record.at.seconds(), Map()).get_or_insert(library, record.at)
+    from = disk.copy_of(library)
+    if from == to { continue }
+    changes.push(Change { at: record.at, place: record.place, library, from, to })
+    disk.copies[library] = to
   }
 
   changes
+}
+
+fn by_second(changes: [Change]) -> ChangesBySecond {
+  var seconds = ChangesBySecond()
+  for change in changes {
+    _ = seconds.get_or_insert(change.at.seconds(), Map()).get_or_insert(change.library, change.at)
+  }
+
+  seconds
 }
 
 fn Replay.play(edit self, record: Record) {

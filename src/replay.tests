@@ -71,6 +71,12 @@ test "a missing record is warned of if the rest still makes sense" {
   ]
 }
 
+test "process logs that begin by the time of the fix, and of the report, aren't late" {
+  expect replayed([(12, :boot)], until: hour(12)).warnings.is_empty()
+  expect replayed([(13, :boot), (11, :boot)]).warnings
+    == ["log:2: time goes backward here, so the records were sorted by time"]
+}
+
 test "a fork by an unknown process is refused" {
   expect refusal(() => replayed([(1, start_server(1)), (2, :boot), (3, :fork(1, 2))]))
     == "log:3: process 1 isn't running, so the record of its start or fork is missing"
