@@ -192,6 +192,13 @@ test "bad input gives no report, and exits with 2" with scenarios {
   })
 }
 
+test "a list with no advisories is refused" with scenarios {
+  with_example(() => {
+    write_file("advisories", each("", "# NAME PUBLISHED LIBRARY FIXED_VERSION\n"))
+    expect run_command(inputs) == refused("the list of advisories is empty")
+  })
+}
+
 test "a bad line stops the report, wherever it is and whatever --at says" with scenarios {
   (name, contents) = each(
     ("advisories", advisories),
