@@ -45,6 +45,9 @@ fn replay_files(options: Options) -> Replay {
     any lists.read_advisories(_) returned advisories { result.audit.is_watching(advisories) }
   }
 
+  // There's never a verdict with nothing to judge.
+  claim if succeeds { not result.audit.watches.is_empty() }
+
   claim if succeeds and options.at is some(at) { result.audit.now == at }
 
   advisories = lists.read_advisories(read_source(options.advisories))
