@@ -6,7 +6,7 @@
 - **What if the fix was installed before the advisory came out?** The wait for installation is zero, and the wait for a restart still runs from the installation.
 - **When was a service fixed, if it stopped before the fix was installed?** At the installation, since until then it would have loaded the old copy again. "Fixed at" is the time since which neither the disk nor any of its processes has had an old copy, so a rollback and a new installation move it too.
 - **What if a package changes and a process starts at the same time?** The package change comes first, since installers restart services at once. That could hide a holdout, so the command warns of it.
-- **Should an empty list of advisories be refused?** It gives "0 of 0 advisories" and exit code 0, so a list that failed to export looks like a clean machine to a script.
+- **Should an empty list of advisories be refused?** It is, since a list that failed to export would look like a clean machine to a script. If a machine can really have no advisories, it could get a warning and exit code 0 instead.
 - **What do the inputs look like?** The spec gives no formats and no order of versions. README.md gives the formats, and versions are ordered as Debian orders them. One run covers one machine.
 
 ## Rules that must always hold

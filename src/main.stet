@@ -30,7 +30,11 @@ type ReportTime = Moment
 
 Options is cli.Cli { zone as "--zone NAME", at as "--at TIME" }
 
-data NoProcessRecords {}
+// An input that failed to export would otherwise look like a machine with no holdouts.
+table EmptyInput | message: Str {
+  advisories     | "the list of advisories is empty"
+  processes      | "the process logs have no records"
+}
 
 fn read_source(file: cli.File) -> Source {
   Source { name: file.text(), contents: io.read(file.path()) }
@@ -56,8 +60,9 @@ fn replay_files(options: Options) -> Replay {
   packages = options.packages.flat_map(file => logs.read_package_log(read_source(file), dpkg_zone))
   processes = options.processes.flat_map(file => logs.read_process_log(read_source(file), programs))
 
-  // A log that failed to export would otherwise look like a machine with no holdouts.
-  if processes.is_empty() { fail NoProcessRecords {} }
+  if advisories.is_empty() { fail EmptyInput.advisories }
+  if processes.is_empty() { fail EmptyInput.processes }
+
   logged = Set<Text>.of(packages.filter_map(record => record.event.library()))
   replay = Replay(advisories, packages, processes, options.at)
   for warning in lists.spelling_warnings(advisories, programs, logged) + replay.warnings {
@@ -89,7 +94,7 @@ fn main() -> u8 {
   replay = replay_files(options) catch e {
     return report_error(2, match e {
       BadLine(bad) => "{bad.place}: {bad.reason}"
-      NoProcessRecords(_) => "the process logs have no records"
+      EmptyInput(empty) => "{empty.message}"
       io.Error(problem) => "{problem}"
     })
   }
