@@ -105,6 +105,25 @@ test "a service that dpkg restarts while it configures the package gets the fix"
   })
 }
 
+test "a service that starts while dpkg is replacing the fix with an old copy is a holdout"
+    with scenarios {
+  with_example(() => {
+    write_file(
+      "dpkg.log",
+      """
+        2026-03-08 01:00:00 status installed libxml2 2.9.14-3
+        2026-03-08 02:00:00 upgrade libxml2 2.9.14-3 2.9.14-2
+        2026-03-08 02:00:00 status half-installed libxml2 2.9.14-3
+        2026-03-08 02:00:09 status unpacked libxml2 2.9.14-2
+        2026-03-08 03:00:00 status installed libxml2 2.9.14-3
+        """,
+    )
+    write_file("more", "2026-03-08T02:00:05Z start 7 indexer\n")
+    run = run_command("{inputs} --packages dpkg.log --processes more --zone UTC")
+    expect run.stdout.contains("ADV-103 (libxml2): patched but still running\n")
+  })
+}
+
 // Runs the command on logs of 2 March 2026, whose lines are given without the date. ssl's advisory
 // is published at 09:00, and version 2 fixes it.
 fn run_on_day(package_lines: [Str], process_lines: [Str]) -> CommandResult {
