@@ -32,7 +32,7 @@
 - Lines after `--at` still have to be understood, but aren't replayed.
 - A fork or a reload by a process that isn't running is refused, and so are process logs with no records.
 - An exit by a process that isn't running only gets a warning. So does a fork that reuses a running process's id, which ends that process.
-- In a dpkg.log, a version is on disk from when it's unpacked. A local time that a clock change repeats or skips is refused, until it's rewritten with an offset.
+- In a dpkg.log, a version is on disk from when it's unpacked. A rollback or a first installation counts earlier, from when it's half-installed, since a program may load it from then on. A local time that a clock change repeats or skips is refused, until it's rewritten with an offset.
 - A name with a control character or an invisible one, such as a no-break space, is refused. So is a carriage return inside a line, even in a comment.
 - Every time, including `--at`, has to be in the years 0 to 9999, in UTC.
 - Waits are measured in microseconds, and printed in whole seconds, rounded down.

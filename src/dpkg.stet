@@ -1,11 +1,12 @@
 // Reads the lines of Debian's dpkg.log.
 //
-// Only its status lines are used, since an action such as an upgrade is logged even if it then
-// fails.
+// Only its status lines change what's on disk, since an action such as an upgrade is logged even if
+// it then fails.
 import time
 import zone { LocalTime, Zone }
 import ./events { Event }
 import ./input { Mistake, read_version }
+import ./version { Version }
 
 // dpkg begins each line with a date and a time of day, and gives no zone.
 pub fn local_time(words: [Str]) -> LocalTime? {
@@ -27,29 +28,42 @@ pub fn moment_of(local: LocalTime, log_zone: Zone?) -> Moment {
   moment
 }
 
+// A package's files are swapped at some point while it's half-installed, so the older version
+// counts for all of that time. `arriving` has the new one, if it's the older or the only one.
+pub type Reader { arriving: Map<Text, Frozen<Version>> = Map() }
+
+pub fn Reader.new() -> Reader { Reader {} }
+
 // Takes the words after the time, and returns none if they don't say what's on disk.
-pub fn event_of(words: [Str]) -> Event? {
+pub fn Reader.event_of(edit self, words: [Str]) -> Event? {
   match words {
-    ["status", state, library, version] => status_event(state, library, version)
-    [
-      "install" | "upgrade" | "configure" | "trigproc" | "disappear" | "remove" | "purge",
-      _,
-      _,
-      _,
-    ] => none
-    ["startup" | "conffile", _, _, ..] => none
+    ["status", state, library, version] => return @status_event(state, library, version)
+    ["install", library, _, to] => @note_job(library, none, Version.parse(to))
+    ["upgrade", library, from, to] => @note_job(library, Version.parse(from), Version.parse(to))
+    ["disappear" | "remove" | "purge", library, _, _] => @note_job(library, none, none)
+    ["configure" | "trigproc", _, _, _] | ["startup" | "conffile", _, _, ..] => {}
     else => fail Mistake { reason: "this isn't a line that dpkg writes" }
+  }
+
+  none
+}
+
+fn Reader.note_job(edit self, library: Str, from: Version?, to: Version?) {
+  if to is some(new) and (from.map(version => new.is_before(version)) else true) {
+    @arriving[library] = Frozen.of(new)
+  } else {
+    @arriving.swap_remove(library)
   }
 }
 
 // The new files are in place once they're unpacked, which is before the package's script restarts
 // its services.
-fn status_event(state: Str, library: Str, version: Str) -> Event? {
+fn Reader.status_event(self, state: Str, library: Str, version: Str) -> Event? {
   match state {
     "unpacked" | "half-configured" | "triggers-awaited" | "triggers-pending" | "installed" =>
       :install(library, Frozen.of(read_version(version)))
     "config-files" | "not-installed" => :remove(library)
-    "half-installed" => none
+    "half-installed" => :install(library, try @arriving.get(library))
     else => fail Mistake { reason: "'{state}' isn't one of dpkg's states" }
   }
 }

@@ -8,14 +8,14 @@ import ./lists { Programs }
 pub data Record { at: Moment, event: Event, place: Place }
 
 pub fn read_package_log(source: Source, dpkg_zone: Zone? = none) -> List<Record> {
-  var records = List<Record>()
+  var records = List<Record>(), dpkg_reader = dpkg.Reader()
   source.each_line((place, words) => {
     if dpkg.local_time(words) is some(local) {
-      event = dpkg.event_of(words[2..]) else return
+      event = dpkg_reader.event_of(words[2..]) else return
       records.push(Record { at: dpkg.moment_of(local, dpkg_zone), event, place })
     } else {
       at = read_time(words[0])
-      event = package_event(words[1..]) else return
+      event = package_event(words[1..], edit dpkg_reader) else return
       records.push(Record { at, event, place })
     }
   })
@@ -33,12 +33,12 @@ pub fn read_process_log(source: Source, programs: Programs) -> List<Record> {
   records
 }
 
-fn package_event(words: [Str]) -> Event? {
+fn package_event(words: [Str], edit dpkg_reader: dpkg.Reader) -> Event? {
   match words {
     ["install" | "upgrade" | "rollback", library, version] =>
       :install(library, Frozen.of(read_version(version)))
     ["remove", library] => :remove(library)
-    ["status", ..] => dpkg.event_of(words)
+    ["status", ..] => dpkg_reader.event_of(words)
     else => fail Mistake {
       reason: "expected install, upgrade or rollback LIBRARY VERSION, or remove LIBRARY",
     }
