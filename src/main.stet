@@ -53,12 +53,30 @@ fn replay_files(options: Options) -> Replay {
   claim if succeeds { not result.audit.watches.is_empty() }
 
   claim if succeeds and options.at is some(at) { result.audit.now == at }
+  claim before Replay.new(_, _, _, until) { until == options.at }
+
+  // Good input isn't refused: a file or a line is at fault, or else an input is empty.
+  claim if fails {
+    io.read failed _
+      or Source.each_line failed _
+      or Replay.new failed _
+      or (any lists.read_advisories(_) returned advisories { advisories.is_empty() })
+      or (logs.read_process_log called
+        and every logs.read_process_log(_, _) returned records { records.is_empty() })
+  }
 
   advisories = lists.read_advisories(read_source(options.advisories))
   programs = lists.read_programs(read_source(options.programs))
   dpkg_zone = options.zone.map(name => tzdata.load(name) else panic("a ZoneName names a zone"))
   packages = options.packages.flat_map(file => logs.read_package_log(read_source(file), dpkg_zone))
-  processes = options.processes.flat_map(file => logs.read_process_log(read_source(file), programs))
+  var processes = List<logs.Record>()
+  for file in options.processes {
+    invariant if processes.is_empty() {
+      every logs.read_process_log(_, _) returned records { records.is_empty() }
+    }
+
+    processes.append(logs.read_process_log(read_source(file), programs))
+  }
 
   if advisories.is_empty() { fail EmptyInput.advisories }
   if processes.is_empty() { fail EmptyInput.processes }

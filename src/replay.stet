@@ -39,6 +39,9 @@ pub fn Replay.new(
 
   claim if succeeds { result.audit.is_watching(advisories) }
 
+  // It only gives up at a fork or a reload by a process that isn't running.
+  claim if fails { Audit.apply failed _ }
+
   var warnings = [disorder(packages), disorder(processes)].filter_map(warning => warning)
     + advisories.filter_map(advisory => missing_baseline(advisory, packages))
   never_unknown = Set.of(advisories.map(advisory => advisory.library))
