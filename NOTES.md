@@ -7,6 +7,13 @@
 - **When was a service fixed, if it stopped before the fix was installed?** At the installation, since until then it would have loaded the old copy again. "Fixed at" is the time since which neither the disk nor any of its processes has had an old copy, so a rollback and a new installation move it too.
 - **What if a package changes and a process starts at the same time?** The package change comes first, since installers restart services at once. That could hide a holdout, so the command warns of it.
 - **Should an empty list of advisories be refused?** It is, since a list that failed to export would look like a clean machine to a script. If a machine can really have no advisories, it could get a warning and exit code 0 instead.
+- **Should a warning keep the exit code from being 0?** It doesn't. So a script that ignores standard error takes a misspelled library, or process logs that begin late, for a clean machine. Such runs could have a code of their own.
+- **Should a last line with no line end be refused?** It's accepted, since files written by hand often end so. But an advisory that's cut short from `3.0.14-1` to `3.0` then counts as fixed, with no warning.
+- **Should an advisory without its package's epoch be doubted?** Any `1:…` comes after any version with no epoch, so the advisory counts as fixed, with no warning. That's right if the epoch was added later, and wrong if it was left out.
+- **Should a program that starts while its library is removed be doubted?** It holds no copy, with no warning. If the package was only renamed, as `libssl3` was to `libssl3t64`, its advisories count as fixed unless the new name is listed too.
+- **Is a library that the package logs don't mention old, or not installed?** It's old, with a warning, until they do. So one that's first installed a month after its advisory shows a month's wait, even if dpkg.log says that there was none before.
+- **Should a dpkg.log with no status lines be refused?** One that's been filtered down to its `upgrade` lines adds no records, with no warning, so a rollback in it is missed.
+- **How many advisories will a run have?** The time grows with records times advisories, which suits hundreds. A distribution's whole list would need a replay that only visits the advisories that a record affects.
 - **What do the inputs look like?** The spec gives no formats and no order of versions. README.md gives the formats, and versions are ordered as Debian orders them. One run covers one machine.
 
 ## Rules that must always hold
@@ -30,7 +37,7 @@
 - A process that loads a library in the second that it changes gets a warning, whichever is logged first.
 - Process logs that begin after the report's time get a warning. So does each advisory whose fix replaced a known old copy before they begin.
 - Lines after `--at` still have to be understood, but aren't replayed.
-- A fork or a reload by a process that isn't running is refused, and so are process logs with no records.
+- A fork or a reload by a process that isn't running is refused, and so are process logs with no records and a list with no advisories.
 - An exit by a process that isn't running only gets a warning. So does a fork that reuses a running process's id, which ends that process.
 - In a dpkg.log, a version is on disk from when it's unpacked. A rollback or a first installation counts earlier, from when it's half-installed, since a program may load it from then on. A local time that a clock change repeats or skips is refused, until it's rewritten with an offset.
 - A name with a control character or an invisible one, such as a no-break space, is refused. So is a carriage return inside a line, even in a comment.

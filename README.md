@@ -35,7 +35,7 @@ That prints [example/report.txt](example/report.txt), which includes:
 
 The report is as of the last record, or of `--at TIME`, which may be earlier or later. `--copies` adds every copy that each process held at that time.
 
-The exit code is 0 if every advisory is fixed, 1 if one isn't, 2 for bad input and 3 if the report couldn't be written. Doubts about the logs, such as a missing record, are warnings on standard error, and don't change the code.
+The exit code is 0 if every advisory is fixed, 1 if one isn't, 2 for bad input and 3 if the report couldn't be written. Doubts about the inputs, such as a missing record or a misspelled library, are warnings on standard error. They don't change the code, so read them before you trust a 0.
 
 ## Inputs
 Each file is lines of words, and a word that begins with `#` starts a comment. A TIME is RFC 3339, such as `2026-03-02T09:00:00Z` or `2026-03-02T10:00:00+01:00`. A library goes by its package's name, spelled the same in every file. To read a log that's in several files, repeat its option, oldest first.
@@ -52,14 +52,14 @@ Each file is lines of words, and a word that begins with `#` starts a comment. A
 | | `TIME exit PID` | It ends, and its children carry on. |
 | | `TIME reboot` | Every process ends. |
 
-Versions are ordered as Debian orders them, so `1.0~rc1` < `1.0` < `1.0-1` < `1.0a` < `1.10` < `1:0.1`.
+Versions are ordered as Debian orders them, so `1.0~rc1` < `1.0` < `1.0-1` < `1.0a` < `1.10` < `1:0.1`. If a package's versions have an epoch, such as that `1:`, its advisory needs it too, or every copy counts as fixed.
 
-Begin the package log with a line for each library that was already there, or else its version is unknown and counts as old. Begin the process log at a reboot, or with a `start` for each process that was already running, at the time that it loaded its libraries. A process that the logs never mention can't be reported.
+Begin the package log with a line for each library that was already there, and a `remove` for any advisory's library that wasn't. Otherwise its version is unknown and counts as old. Begin the process log before the fixes were installed: at a reboot, or with a `start` for each process that was already running, at the time that it loaded its libraries. A process that the logs never mention can't be reported.
 
-A package log may also be a `dpkg.log`. Its times are local, so add the machine's zone, as in `--zone Europe/Berlin`. Its names include the architecture, as in `libssl3:amd64`.
+A package log may also be a `dpkg.log`. Give it whole, since only its `status` lines change what's on disk. Its times are local, so add the machine's zone, as in `--zone Europe/Berlin`. Its names include the architecture, as in `libssl3:amd64`.
 
 ## What's proved, and what's tested
-These are proved for any records and advisories, once they've been read.
+These are proved for any records and advisories, once they've been read. They take the logs for the whole story, and can't show that nothing is missing from them.
 
 **Records and processes**
 - The logs are merged by time. In a tie, package changes come first and each log keeps its order. Each record up to the report's time is applied once, and no later one is.
@@ -80,14 +80,15 @@ These are proved for any records and advisories, once they've been read.
 - A service's wait is all the time in which the copy on disk wasn't old and one of its own processes held an old one. It lies between zero and its advisory's wait for a restart.
 
 **The exit code,** once the options are accepted
-- It's 2, with no report, if a file can't be read or its reader refuses it. It's 3 if writing the report fails. Otherwise it's 1 if any advisory has an old copy left, on disk or in a process, and 0 if none has.
+- It's 2, with no report, if a file can't be read, a line is refused or there are no advisories. The only other causes of a 2 are process logs with no records, and a fork or a reload by a process that isn't running.
+- Otherwise it's 3 if writing the report fails, 1 if any advisory has an old copy left, on disk or in a process, and 0 if none has.
 
 The proofs stop here, and the rest is only tested:
-- **Reading:** turning lines into records, deciding which lines are bad, and handing each file's records to the merge. Rule 7 of NOTES.md rests on these tests.
+- **Reading:** turning lines into records, deciding which lines and logs to refuse, and handing each file's records to the merge. Rule 7 of NOTES.md rests on these tests.
 - **The order of versions.** The proofs use the program's own order. That it's Debian's is only tested.
-- **Printing:** writing out times, waits and counts, the other cells of the rows, and putting the rows together into the report. Also `--copies` and the warnings.
+- **Printing:** writing out times, waits and counts, the other cells of the rows, each advisory's heading, and putting the rows together into the report. Also `--copies` and the warnings.
 - **That the command finishes.** The proofs are about runs that don't crash. Indexes and counts are checked at run time, and so is that the replay's clock never goes backward.
 
 The tests compare the whole report and the exit code with a slow model. Its made-up logs cover two libraries, are unsorted, split over files and full of ties, and are run with and without `--at`.
 
-The logs are held in memory. A million records against 100 advisories took about 6 seconds and 170 MB.
+The logs are held in memory. A million records against 100 advisories took about 6 seconds and 170 MB. Each record visits every advisory, so against 3,000 they took about two minutes.
