@@ -1,20 +1,11 @@
 # Notes
 
 ## Open questions about the spec
-- **What is a reload?** Telling a service to reload usually rereads its settings and keeps its libraries. So a reload replaces only the copies of the libraries that its record names, and one that names none changes nothing.
-- **Which wait does a rollback belong to?** Each stretch of time counts for what was missing then. After a rollback the wait for installation runs again, and the wait for a restart pauses. Neither starts over.
-- **What if the fix was installed before the advisory came out?** The wait for installation is zero, and the wait for a restart still runs from the installation.
-- **When was a service fixed, if it stopped before the fix was installed?** At the installation, since until then it would have loaded the old copy again. "Fixed at" is the time since which neither the disk nor any of its processes has had an old copy, so a rollback and a new installation move it too.
-- **What if a package changes and a process starts at the same time?** The package change comes first, since installers restart services at once. That could hide a holdout, so the command warns of it.
-- **Should an empty list of advisories be refused?** It is, since a list that failed to export would look like a clean machine to a script. If a machine can really have no advisories, it could get a warning and exit code 0 instead.
 - **Should a warning keep the exit code from being 0?** It doesn't. So a script that ignores standard error takes a misspelled library, or process logs that begin late, for a clean machine. Such runs could have a code of their own.
 - **Should a last line with no line end be refused?** It's accepted, since files written by hand often end so. But an advisory that's cut short from `3.0.14-1` to `3.0` then counts as fixed, with no warning.
 - **Should an advisory without its package's epoch be doubted?** Any `1:…` comes after any version with no epoch, so the advisory counts as fixed, with no warning. That's right if the epoch was added later, and wrong if it was left out.
 - **Should a program that starts while its library is removed be doubted?** It holds no copy, with no warning. If the package was only renamed, as `libssl3` was to `libssl3t64`, its advisories count as fixed unless the new name is listed too.
-- **Is a library that the package logs don't mention old, or not installed?** It's old, with a warning, until they do. So one that's first installed a month after its advisory shows a month's wait, even if dpkg.log says that there was none before.
 - **Should a dpkg.log with no status lines be refused?** One that's been filtered down to its `upgrade` lines adds no records, with no warning, so a rollback in it is missed.
-- **How many advisories will a run have?** The time grows with records times advisories, which suits hundreds. A distribution's whole list would need a replay that only visits the advisories that a record affects.
-- **What do the inputs look like?** The spec gives no formats and no order of versions. README.md gives the formats, and versions are ordered as Debian orders them. One run covers one machine.
 
 ## Rules that must always hold
 1. Installing, rolling back or removing a library never changes the copy that a running process holds.
@@ -26,6 +17,12 @@
 7. A line that can't be understood stops the report. It's never skipped.
 
 ## Other rules
+- One run covers one machine, with the formats and the order of versions that README.md gives. It's meant for hundreds of advisories, and not a distribution's whole list.
+- A reload replaces only the copies of the libraries that its record names, so one that names none changes nothing.
+- Each stretch of time counts for what was missing then. After a rollback the wait for installation runs again, and the wait for a restart pauses. Neither starts over.
+- If the fix was installed before the advisory came out, the wait for installation is zero, and the wait for a restart still runs from the installation.
+- A service's "fixed at" is the time since which neither the disk nor any of its processes has had an old copy. So one that stopped before the fix was installed is fixed at the installation, and a rollback and a new installation move that time.
+- A library counts as old, with a warning, until the package logs mention it. So one that's first installed a month after its advisory shows a month's wait, even if dpkg.log says that there was none before.
 - A start that names no service keeps the one that was named for that process or inherited by it. If none was, the service is the program's name.
 - A report lists each service that ever held an old copy. While the copy on disk is old, none of them is called fixed.
 - Removing a library ends the wait for installation, as a fix would. A program that starts while it's removed holds no copy of it.
@@ -34,7 +31,7 @@
 - A program that has several lines uses the libraries of all of them. A reload may name a library that isn't among them.
 - A warning asks about a library's spelling if an advisory is about it and no program uses it, or if a program uses it and no package log or advisory mentions it.
 - Process records with the same time keep their order. Records that are out of order are sorted, with a warning.
-- A process that loads a library in the second that it changes gets a warning, whichever is logged first.
+- If a package changes and a process starts at the same time, the change comes first. A process that loads a library in the second that it changes gets a warning, whichever is logged first.
 - Process logs that begin after the report's time get a warning. So does each advisory whose fix replaced a known old copy before they begin.
 - Lines after `--at` still have to be understood, but aren't replayed.
 - A fork or a reload by a process that isn't running is refused, and so are process logs with no records and a list with no advisories.
