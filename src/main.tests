@@ -312,3 +312,94 @@ test "no slip of a key in a program's library changes the report unannounced" (s
     expect run.stdout == example_report.utf8_lossy() or run.stderr != ""
   })
 }
+
+// The four files of a machine where nginx is restarted an hour after ssl's fix is installed.
+data Inputs {
+  advisories: Text = "ADV-1 2026-03-02T09:00:00Z ssl 3.0.14-1\n",
+  programs: Text = "nginx ssl\n",
+  packages: Text = "2026-03-01T00:00:00Z install ssl 3.0.9-1\n{ssl_fix}",
+  processes: Text = "{early_start}2026-03-03T07:00:00Z start 400 nginx web\n",
+}
+
+const ssl_fix = "2026-03-03T06:00:00Z upgrade ssl 3.0.14-1\n"
+const early_start = "2026-03-01T01:00:00Z reboot\n2026-03-01T01:01:00Z start 400 nginx web\n"
+
+fn Inputs.run(self, options: Str = "") -> CommandResult {
+  write_file("advisories", @advisories)
+  write_file("programs", @programs)
+  write_file("packages", @packages)
+  write_file("processes", @processes)
+  run_command("{inputs} {options}")
+}
+
+// The report on an advisory that's fixed as soon as its fix is installed.
+fn fixed_on_install(as_of: Str) -> Text {
+  """
+    Fixed as of {as_of}: 1 of 1 advisory
+
+    ADV-1 (ssl): fixed
+      Published              2026-03-02T09:00:00Z
+      Fixed in               3.0.14-1
+      On disk                3.0.14-1
+      Wait for installation  21h
+      Wait for a restart     0s
+
+      WHEN                  EVENT               RESULT
+      2026-03-03T06:00:00Z  3.0.14-1 installed  fixed
+
+    """
+}
+
+test "a misspelled library that hides a holdout gives 4" with scenarios {
+  with_example(() => {
+    run = Inputs { programs: "nginx ssl,\n", processes: early_start }.run()
+    expect run.exit_code == 4 and run.stderr.contains("check their spelling")
+    expect run.stdout == fixed_on_install("2026-03-03T06:00:00Z")
+  })
+}
+
+test "process logs that begin after the fix give 4, though they have a reboot after --at"
+    with scenarios {
+  with_example(() => {
+    late = "2026-03-04T01:00:00Z start 400 nginx web\n2026-03-06T00:00:00Z reboot\n"
+    run = Inputs { processes: late }.run("--at 2026-03-05T00:00:00Z")
+    expect run.exit_code == 4 and run.stderr.contains("before the process logs begin")
+    expect run.stdout == fixed_on_install("2026-03-05T00:00:00Z")
+  })
+}
+
+test "warnings that a reboot has settled are printed, and give 0" with scenarios {
+  with_example(() => {
+    late = """
+      2026-03-04T00:00:00Z exit 77
+      2026-03-04T01:00:00Z reboot
+      2026-03-04T01:01:00Z start 400 nginx web
+
+      """
+    run = Inputs { processes: late }.run()
+    expect run.exit_code == 0 and run.stdout == fixed_on_install("2026-03-04T01:01:00Z")
+    expect run.stderr.contains("before the process logs begin")
+    expect run.stderr.contains("process 77 exits")
+  })
+}
+
+test "warnings that an unknown version counts as old are printed, and give 0" with scenarios {
+  with_example(() => {
+    run = Inputs { packages: ssl_fix }.run()
+    expect run.exit_code == 0
+    expect run.stdout.contains("  web      1h                  fixed at 2026-03-03T07:00:00Z\n")
+    expect run.stderr.contains("so it counts as old") and run.stderr.contains("copies count as old")
+  })
+}
+
+test "a reboot doesn't settle an advisory whose library no program uses" with scenarios {
+  with_example(() => {
+    run = Inputs {
+      programs: "nginx\n",
+      processes: "{early_start}2026-03-04T00:00:00Z reboot\n",
+    }.run()
+
+    expect run.exit_code == 4
+    expect run.stderr == "holdouts: warning: no listed program uses ssl, which ADV-1 is about\n"
+  })
+}
