@@ -17,6 +17,13 @@ fn pick<T: Copy>(edit rng: random.Rng, choices: [T]) -> T { choices[rng.below(ch
 
 fn few(edit rng: random.Rng) -> Few { rng.below(3) + 1 }
 
+const package_logs: [LogFile; 2] = [:packages1, :packages2]
+const process_logs: [LogFile; 2] = [:processes1, :processes2]
+
+fn logs_for(step: Step) -> [LogFile; 2] {
+  if step is :install(_, _) | :remove(_) { package_logs } else { process_logs }
+}
+
 fn random_entry(edit rng: random.Rng) -> Entry {
   library = pick(edit rng, Library.all)
   pid = few(edit rng)
@@ -33,8 +40,7 @@ fn random_entry(edit rng: random.Rng) -> Entry {
     else => :boot
   }
 
-  logs = if step is :install(_, _) | :remove(_) { LogFile.all[..2] } else { LogFile.all[2..] }
-  Entry { log: pick(edit rng, logs), hour: rng.below(last_hour) + 1, step }
+  Entry { log: pick(edit rng, logs_for(step)), hour: rng.below(last_hour) + 1, step }
 }
 
 pub fn Case.random(edit rng: random.Rng) -> Case {
@@ -49,6 +55,38 @@ pub fn Case.random(edit rng: random.Rng) -> Case {
   // Process logs with no records are refused, which main.tests tries by itself.
   entries.push(Entry { log: :processes1, hour: few(edit rng), step: :run_server(1, none) })
   Case { flaws, entries, until: if rng.below(2) == 0 { none } else { rng.below(last_hour + 3) } }
+}
+
+// Random logs nearly always leave an old copy, and are out of order. These are short and mostly in
+// order, and end with every library fixed and every process replaced, so that doubt decides the code.
+pub fn Case.random_patched(edit rng: random.Rng) -> Case {
+  var case = Case.random(edit rng)
+  case.entries = case.entries.last_items(rng.below(8) + 1).map(entry => {
+    Entry { ..entry, hour: rng.below(last_hour) + 1 }
+  })
+
+  for library in Library.all {
+    if rng.below(8) > 0 { case.add(:packages1, 1, :install(library, few(edit rng))) }
+    if rng.below(8) > 0 { case.add(:packages2, last_hour + 1, :install(library, 3)) }
+  }
+
+  if rng.below(3) == 0 { case.add(:processes2, few(edit rng) * 4, :boot) }
+  for pid in 1..=3 { case.add(:processes2, last_hour + 2, :run_shell(pid)) }
+  case.until = if rng.below(2) == 0 { none } else { last_hour + rng.below(5) }
+  if rng.below(8) > 0 { case.put_in_order() }
+  case
+}
+
+fn Case.add(edit self, log: LogFile, hour: Int, step: Step) {
+  @entries.push(Entry { log, hour, step })
+}
+
+fn Case.put_in_order(edit self) {
+  @entries.sort_by(entry => entry.hour)
+  for edit entry in @entries {
+    logs = logs_for(entry.step)
+    entry.log = if entry.hour <= last_hour / 2 { logs[0] } else { logs[1] }
+  }
 }
 
 fn time_text(hour: Int) -> Text { "2026-03-01T{hour.zero_pad(2)}:00:00Z" }
@@ -118,7 +156,60 @@ pub fn Case.remove_refused_entry(edit self) -> Text? {
 }
 
 pub fn Case.exit_code(self) -> u8 {
-  if @flaws.all(flaw => flaw.is_fixed(@history().0)) { 0 } else { 1 }
+  (history, _) = @history()
+  if not @flaws.all(flaw => flaw.is_fixed(history)) { return 1 }
+  if @has_doubtful_files() { return 4 }
+  for index, step in reverse history {
+    if step is :boot { break }
+    if @is_doubtful_step(history[..index], step) { return 4 }
+  }
+
+  0
+}
+
+// The hours of these logs' records, in the order in which they're read.
+fn Case.hours_in(self, logs: [LogFile]) -> List<Int> {
+  logs.flat_map(log => @entries.filter(entry => entry.log == log).map(entry => entry.hour))
+}
+
+fn Case.first_process_hour(self) -> Int {
+  @hours_in(process_logs).min() else panic("a case has a process record")
+}
+
+// The doubts that no reboot settles.
+fn Case.has_doubtful_files(self) -> Bool {
+  is_stray = Library.all.any(library => {
+    not @flaws.any(flaw => flaw.library == library)
+      and not @entries.any(entry => on_disk([entry.step], library) != model.unknown)
+  })
+
+  is_stray
+    or not @hours_in(package_logs).is_sorted()
+    or not @hours_in(process_logs).is_sorted()
+    or (@until is some(end) and end < @first_process_hour())
+}
+
+fn Case.is_doubtful_step(self, past: [Step], step: Step) -> Bool {
+  match step {
+    :install(_, _) | :remove(_) => hour_after(past) < @first_process_hour()
+      and @flaws.any(flaw => {
+        model.unknown < on_disk(past, flaw.library) < flaw.fix and not flaw.is_on_disk(past + [step])
+      })
+    :run_server(_, _) => Library.all.any(library => has_just_changed(past, library))
+    :reload(_, some(library)) => has_just_changed(past, library)
+    :fork(_, child) => running(past, child, :ssl) is not none
+    :exit(pid) => running(past, pid, :ssl) is none
+    :wait_an_hour | :boot | :run_shell(_) | :reload(_, none) => false
+  }
+}
+
+fn has_just_changed(past: [Step], library: Library) -> Bool {
+  for index, step in reverse past {
+    if step is :wait_an_hour { break }
+    if on_disk(past[..index], library) != on_disk(past, library) { return true }
+  }
+
+  false
 }
 
 // The report's lines, without the blank ones and with one space between words.

@@ -265,20 +265,35 @@ fn run_case(case: Case) -> CommandResult {
   run_command(case.command())
 }
 
+fn expect_as_modeled(edit case: Case) {
+  var run = run_case(case)
+  while case.remove_refused_entry() is some(place) {
+    expect run.exit_code == 2 and run.stdout == ""
+    expect run.stderr.starts_with("holdouts: {place}: process ")
+    run = run_case(case)
+  }
+
+  lines = run.stdout.lines().filter(line => not line.is_empty())
+  expect lines.map(line => line.words().list().join(" ")) == case.report()
+  expect run.exit_code == case.exit_code()
+  if run.exit_code == 4 { expect run.stderr.starts_with("holdouts: warning: ") }
+}
+
 test "the whole report and the exit code agree with the slow model" (seed: u64) with scenarios {
   scenarios.run(main, autostart: false, () => {
     var rng = random.new(seed)
     var case = Case.random(edit rng)
-    var run = run_case(case)
-    while case.remove_refused_entry() is some(place) {
-      expect run.exit_code == 2 and run.stdout == ""
-      expect run.stderr.starts_with("holdouts: {place}: process ")
-      run = run_case(case)
-    }
+    expect_as_modeled(edit case)
+  })
+}
 
-    lines = run.stdout.lines().filter(line => not line.is_empty())
-    expect lines.map(line => line.words().list().join(" ")) == case.report()
-    expect run.exit_code == case.exit_code()
+test "a patched machine gives 4 just if the slow model finds doubt" (seed: u64) with scenarios {
+  scenarios.run(main, autostart: false, () => {
+    var rng = random.new(seed)
+    for _ in 0..5 {
+      var case = Case.random_patched(edit rng)
+      expect_as_modeled(edit case)
+    }
   })
 }
 
