@@ -1,7 +1,6 @@
 # Notes
 
 ## Open questions about the spec
-- **Should a warning keep the exit code from being 0?** It doesn't. So a script that ignores standard error takes a misspelled library, or process logs that begin late, for a clean machine. Such runs could have a code of their own.
 - **Should a last line with no line end be refused?** It's accepted, since files written by hand often end so. But an advisory that's cut short from `3.0.14-1` to `3.0` then counts as fixed, with no warning.
 - **Should an advisory without its package's epoch be doubted?** Any `1:…` comes after any version with no epoch, so the advisory counts as fixed, with no warning. That's right if the epoch was added later, and wrong if it was left out.
 - **Should a program that starts while its library is removed be doubted?** It holds no copy, with no warning. If the package was only renamed, as `libssl3` was to `libssl3t64`, its advisories count as fixed unless the new name is listed too.
@@ -15,6 +14,9 @@
 5. A copy whose version the logs don't give is never taken for a fixed one.
 6. No time counts toward both waits, and no time that was spent waiting is left out.
 7. A line that can't be understood stops the report. It's never skipped.
+8. The exit code is 0 only if every advisory is fixed and no warning leaves doubt.
+9. It's 4 only if every advisory reads as fixed and a warning that leaves doubt was printed.
+10. A warning never changes the report on standard output.
 
 ## Other rules
 - One run covers one machine, with the formats and the order of versions that README.md gives. It's meant for hundreds of advisories, and not a distribution's whole list.
@@ -33,6 +35,8 @@
 - Process records with the same time keep their order. Records that are out of order are sorted, with a warning.
 - If a package changes and a process starts at the same time, the change comes first. A process that loads a library in the second that it changes gets a warning, whichever is logged first.
 - Process logs that begin after the report's time get a warning. So does each advisory whose fix replaced a known old copy before they begin.
+- A reboot settles a warning if it's replayed after that warning's record, so of two with the same time, the order in the logs decides. It never settles records that are out of order.
+- A run that's refused prints its reason, and no warnings.
 - Lines after `--at` still have to be understood, but aren't replayed.
 - A fork or a reload by a process that isn't running is refused, and so are process logs with no records and a list with no advisories.
 - An exit by a process that isn't running only gets a warning. So does a fork that reuses a running process's id, which ends that process.

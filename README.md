@@ -35,7 +35,18 @@ That prints [example/report.txt](example/report.txt), which includes:
 
 The report is as of the last record, or of `--at TIME`, which may be earlier or later. `--copies` adds every copy that each process held at that time.
 
-The exit code is 0 if every advisory is fixed, 1 if one isn't, 2 for bad input and 3 if the report couldn't be written. Doubts about the inputs, such as a missing record or a misspelled library, are warnings on standard error. They don't change the code, so read them before you trust a 0.
+## Exit codes and warnings
+| Code | Meaning |
+|-|-|
+| 0 | Every advisory is fixed, and no warning leaves doubt. |
+| 1 | An advisory isn't fixed. |
+| 2 | The input is bad, and there's no report. |
+| 3 | The report couldn't be written. |
+| 4 | Every advisory reads as fixed, but a warning leaves doubt. Codes 1, 2 and 3 come first. |
+
+Doubts about the inputs, such as a missing record or a misspelled library, are warnings on standard error, and never change the report. Every warning leaves doubt except these, which are still printed:
+- The two that say that an unknown version counts as old.
+- One about a process's start, fork, reload or exit, or about a fix that comes before the process logs begin, if a reboot is replayed after that record. A reboot after `--at` settles nothing.
 
 ## Inputs
 Each file is lines of words, and a word that begins with `#` starts a comment. A TIME is RFC 3339, such as `2026-03-02T09:00:00Z` or `2026-03-02T10:00:00+01:00`. A library goes by its package's name, spelled the same in every file. To read a log that's in several files, repeat its option, oldest first.
@@ -81,14 +92,16 @@ These are proved for any records and advisories, once they've been read. They ta
 
 **The exit code,** once the options are accepted
 - It's 2, with no report, if a file can't be read, a line is refused or there are no advisories. The only other causes of a 2 are process logs with no records, and a fork or a reload by a process that isn't running.
-- Otherwise it's 3 if writing the report fails, 1 if any advisory has an old copy left, on disk or in a process, and 0 if none has.
+- Otherwise it's 3 if writing the report fails, and 1 if any advisory has an old copy left, on disk or in a process. If none has, it's 4 if a warning that's marked as leaving doubt was printed, and 0 if none was.
+- Each warning that the replay or the check of spellings gives is printed. Only a reboot that's replayed later settles one, and it settles just those that are marked as waiting for a reboot.
 
 The proofs stop here, and the rest is only tested:
 - **Reading:** turning lines into records, deciding which lines and logs to refuse, and handing each file's records to the merge. Rule 7 of NOTES.md rests on these tests.
 - **The order of versions.** The proofs use the program's own order. That it's Debian's is only tested.
-- **Printing:** writing out times, waits and counts, the other cells of the rows, each advisory's heading, and putting the rows together into the report. Also `--copies` and the warnings.
+- **Printing:** writing out times, waits and counts, the other cells of the rows, each advisory's heading, and putting the rows together into the report. Also `--copies`.
+- **The warnings:** when each is given, what it says, how it's marked, and that it leaves the report alone.
 - **That the command finishes.** The proofs are about runs that don't crash. Indexes and counts are checked at run time, and so is that the replay's clock never goes backward.
 
-The tests compare the whole report and the exit code with a slow model. Its made-up logs cover two libraries, are unsorted, split over files and full of ties, and are run with and without `--at`.
+The tests compare the whole report and the exit code with a slow model. Its made-up logs cover two libraries, are unsorted, split over files and full of ties, and are run with and without `--at`. It also makes up patched machines, where doubt alone decides between 0 and 4.
 
 The logs are held in memory. A million records against 100 advisories took about 6 seconds and 170 MB. Each record visits every advisory, so against 3,000 they took about two minutes.

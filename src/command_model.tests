@@ -58,12 +58,12 @@ pub fn Case.random(edit rng: random.Rng) -> Case {
 }
 
 // Random logs nearly always leave an old copy, and are out of order. These are short and mostly in
-// order, and end with every library fixed and every process replaced, so that doubt decides the code.
+// order, and end with every library fixed and every process replaced, so that doubt decides the
+// code.
 pub fn Case.random_patched(edit rng: random.Rng) -> Case {
   var case = Case.random(edit rng)
-  case.entries = case.entries.last_items(rng.below(8) + 1).map(entry => {
-    Entry { ..entry, hour: rng.below(last_hour) + 1 }
-  })
+  case.entries = case.entries.last_items(rng.below(8) + 1)
+    .map(entry => { Entry { ..entry, hour: rng.below(last_hour) + 1 } })
 
   for library in Library.all {
     if rng.below(8) > 0 { case.add(:packages1, 1, :install(library, few(edit rng))) }
@@ -191,10 +191,9 @@ fn Case.has_doubtful_files(self) -> Bool {
 
 fn Case.is_doubtful_step(self, past: [Step], step: Step) -> Bool {
   match step {
-    :install(_, _) | :remove(_) => hour_after(past) < @first_process_hour()
-      and @flaws.any(flaw => {
-        model.unknown < on_disk(past, flaw.library) < flaw.fix and not flaw.is_on_disk(past + [step])
-      })
+    :install(_, _) | :remove(_) => hour_after(past) < @first_process_hour() and @flaws.any(flaw => {
+      model.unknown < on_disk(past, flaw.library) < flaw.fix and not flaw.is_on_disk(past + [step])
+    })
     :run_server(_, _) => Library.all.any(library => has_just_changed(past, library))
     :reload(_, some(library)) => has_just_changed(past, library)
     :fork(_, child) => running(past, child, :ssl) is not none

@@ -2,6 +2,7 @@
 import ./advisory { Advisory }
 import ./events { Program }
 import ./input { Mistake, Source, read_time, read_version }
+import ./warning { Warning }
 
 pub type Programs = Map<Text, Frozen<Program>>
 
@@ -46,10 +47,12 @@ pub fn spelling_warnings(
   advisories: [Advisory],
   programs: Programs,
   logged: Set<Text>,
-) -> List<Text> {
+) -> List<Warning> {
+  claim every warning in result { warning.doubt == :lasting }
+
   var used = Set<Text>()
   for _, program in programs { used.extend(program.libraries) }
-  var warnings = advisories
+  var texts = advisories
     .filter(advisory => not used.has(advisory.library))
     .map(advisory => "no listed program uses {advisory.library}, which {advisory.name} is about")
 
@@ -57,11 +60,11 @@ pub fn spelling_warnings(
   strays = used.keys().filter(library => not logged.has(library) and not advised.has(library))
   if not strays.is_empty() {
     names = strays.map(library => "'{library}'").join(" ")
-    warnings.push(
+    texts.push(
       "no package log or advisory mentions these libraries of the listed programs, "
         + "so check their spelling: {names}"
     )
   }
 
-  warnings
+  texts.map(text => Warning { text, doubt: :lasting })
 }

@@ -4,14 +4,18 @@ import io
 import system
 import time
 import tzdata
+import ./audit { Audit }
 import ./input { BadLine, Source }
 import ./lists
 import ./logs
 import ./replay { Replay }
 import ./report
+import ./warning { Warning }
 
 // Shows how long services kept using an old library after its fix had been installed.
-// Exits with 0 if every advisory is fixed, 1 if one isn't, and 2 for bad input.
+// Exits with 0 if every advisory is fixed and no warning leaves doubt, 1 if one isn't fixed,
+// 2 for bad input, 3 if the report couldn't be written,
+// and 4 if every advisory reads as fixed but a warning leaves doubt.
 data Options {
   advisories: cli.File,  // lines of NAME PUBLISHED LIBRARY FIXED_VERSION
   programs: cli.File,    // lines of PROGRAM LIBRARY...
@@ -36,11 +40,17 @@ table EmptyInput | message: Str {
   processes      | "the process logs have no records"
 }
 
+data Findings { audit: Audit, warnings: List<Warning> }
+
+spec fn is_among(warnings: [Warning], findings: Findings) -> Bool {
+  every warning in warnings { findings.warnings.has(warning) }
+}
+
 fn read_source(file: cli.File) -> Source {
   Source { name: file.text(), contents: io.read(file.path()) }
 }
 
-fn replay_files(options: Options) -> Replay {
+fn replay_files(options: Options) -> Findings {
   // A file or a line that's refused is never passed over.
   claim if succeeds { io.read never failed and Source.each_line never failed }
 
@@ -54,6 +64,12 @@ fn replay_files(options: Options) -> Replay {
 
   claim if succeeds and options.at is some(at) { result.audit.now == at }
   claim before Replay.new(_, _, _, until) { until == options.at }
+
+  // No warning is dropped on the way out.
+  claim if succeeds {
+    every Replay.new(_, _, _, _) returned replay { is_among(replay.warnings, result) }
+      and every lists.spelling_warnings(_, _, _) returned warnings { is_among(warnings, result) }
+  }
 
   // Good input isn't refused: a file or a line is at fault, or else an input is empty.
   claim if fails {
@@ -83,11 +99,20 @@ fn replay_files(options: Options) -> Replay {
 
   logged = Set<Text>.of(packages.filter_map(record => record.event.library()))
   replay = Replay(advisories, packages, processes, options.at)
-  for warning in lists.spelling_warnings(advisories, programs, logged) + replay.warnings {
-    io.print_error("holdouts: warning: {warning}")
-  }
+  warnings = lists.spelling_warnings(advisories, programs, logged) + replay.warnings
+  Findings { audit: replay.audit, warnings }
+}
 
-  replay
+fn warning_line(warning: Warning) -> Text { "holdouts: warning: {warning.text}" }
+
+fn print_warnings(warnings: [Warning]) uses Stderr {
+  claim every warning in warnings { io.print_error(warning_line(warning)) called }
+
+  for index, warning in warnings {
+    invariant every done in warnings[..index] { io.print_error(warning_line(done)) called }
+
+    io.print_error(warning_line(warning))
+  }
 }
 
 fn report_error(exit_code: u8, message: Str) -> u8 {
@@ -102,14 +127,35 @@ fn main() -> u8 {
   claim before io.with_stdout(_) { replay_files returned _ }
   claim if replay_files failed _ { result == 2 }
 
-  // Otherwise the code is 0 just if the report was written and no old copy is left anywhere.
-  claim every replay_files(_) returned replay {
+  // Otherwise the code is 0 just if the report was written, no old copy is left anywhere and no
+  // warning leaves doubt.
+  claim every replay_files(_) returned findings {
     result
-      == if not io.with_stdout returned _ { 3 } else if replay.audit.has_old_copy() { 1 } else { 0 }
+      == if not io.with_stdout returned _ {
+        3
+      } else if findings.audit.has_old_copy() {
+        1
+      } else if findings.warnings.any(warning => warning.doubt is not :harmless | :settled) {
+        4
+      } else {
+        0
+      }
   }
 
+  // Every warning is printed, and nobody gets a 0 after one that leaves doubt, or a 4 without one.
+  claim after replay_files(_) returned findings { print_warnings(findings.warnings) called }
+  claim every print_warnings(warnings) returned _ {
+    result != 0 or not warnings.any(warning => warning.leaves_doubt())
+  }
+
+  claim if result == 4 {
+    any print_warnings(warnings) returned _ { warnings.any(warning => warning.leaves_doubt()) }
+  }
+
+  claim never uses Stderr except [print_warnings, report_error, cli.report]
+
   options = cli.read<Options>("holdouts", reject_repeats: true) catch e { return cli.report(e) }
-  replay = replay_files(options) catch e {
+  findings = replay_files(options) catch e {
     return report_error(2, match e {
       BadLine(bad) => "{bad.place}: {bad.reason}"
       EmptyInput(empty) => "{empty.message}"
@@ -117,12 +163,14 @@ fn main() -> u8 {
     })
   }
 
+  print_warnings(findings.warnings)
   io.with_stdout(add => {
-    add(report.advisory_report(replay.audit))
-    if options.copies { add(report.copies_report(replay.audit.machine)) }
+    add(report.advisory_report(findings.audit))
+    if options.copies { add(report.copies_report(findings.audit.machine)) }
   }) catch e {
     return report_error(3, "the report is incomplete: {e}")
   }
 
-  if replay.audit.watches.all(watch => watch.phase() == :fixed) { 0 } else { 1 }
+  if not findings.audit.watches.all(watch => watch.phase() == :fixed) { return 1 }
+  if findings.warnings.any(warning => warning.leaves_doubt()) { 4 } else { 0 }
 }

@@ -135,7 +135,8 @@ fn run_on_day(package_lines: [Str], process_lines: [Str]) -> CommandResult {
 }
 
 test "a microsecond decides which copy a process gets, whatever the offsets" with scenarios {
-  (started, exit_code) = each(("11:00:00.499999+01:00", 1), ("09:00:00.500001-01:00", 0))
+  // Both are in the second of the change, so the one that reads as fixed is in doubt.
+  (started, exit_code) = each(("11:00:00.499999+01:00", 1), ("09:00:00.500001-01:00", 4))
   with_example(() => {
     run = run_on_day(
       ["08:00:00Z install ssl 1", "10:00:00.5Z upgrade ssl 2"],

@@ -5,6 +5,7 @@ import ./events { Event, Pid }
 import ./input { BadLine, Place }
 import ./logs { Record }
 import ./machine { Disk, LibraryCopy }
+import ./warning { Doubt, Warning }
 
 // A package record that left another copy on disk than was there.
 data Change { at: Moment, place: Place, library: Text, from: LibraryCopy, to: LibraryCopy }
@@ -14,11 +15,17 @@ type ChangesBySecond = Map<Int, Map<Text, Moment>>
 
 pub type Replay {
   pub readonly audit: Audit,
-  pub readonly warnings: List<Text>,
+  pub readonly warnings: List<Warning>,
+  // How many of the warnings came before the latest reboot.
+  before_reboot: Size = 0,
   changes: ChangesBySecond,
   // The advisories' libraries that no process has yet loaded at an unknown version.
   never_unknown: Set<Text>,
 }
+  claim @before_reboot <= @warnings.size
+  claim every i, warning in @warnings {
+    warning.doubt != if i < @before_reboot { :until_reboot } else { :settled }
+  }
 
 // Plays the records up to and including `until`, or all of them if it's none.
 pub fn Replay.new(
@@ -38,6 +45,11 @@ pub fn Replay.new(
   }
 
   claim if succeeds { result.audit.is_watching(advisories) }
+
+  // A reboot that isn't replayed settles nothing.
+  claim if succeeds and not result.audit.applied.any(((_, event)) => event is :boot) {
+    every warning in result.warnings { warning.doubt != :settled }
+  }
 
   // It only gives up at a fork or a reload by a process that isn't running.
   claim if fails { Audit.apply failed _ }
@@ -91,25 +103,27 @@ fn merged(take packages: List<Record>, take processes: List<Record>) -> List<Rec
   packages
 }
 
-fn disorder(records: [Record]) -> Text? {
+fn disorder(records: [Record]) -> Warning? {
   for index in 1..records.size {
     if records[index].at < records[index - 1].at {
-      return "{records[index].place}: time goes backward here, so the records were sorted by time"
+      text = "{records[index].place}: time goes backward here, so the records were sorted by time"
+      return Warning { text, doubt: :lasting }
     }
   }
 
   none
 }
 
-fn missing_baseline(advisory: Advisory, packages: [Record]) -> Text? {
+fn missing_baseline(advisory: Advisory, packages: [Record]) -> Warning? {
   for record in packages {
     if record.at <= advisory.published and record.event.library() == advisory.library {
       return none
     }
   }
 
-  "the package logs don't mention {advisory.library} before {advisory.name} was published, "
+  text = "the package logs don't mention {advisory.library} before {advisory.name} was published, "
     + "so it counts as old until they do"
+  Warning { text, doubt: :harmless }
 }
 
 // Until the process logs begin, a machine looks as though nothing were running.
@@ -118,9 +132,10 @@ fn late_beginning(
   advisories: [Advisory],
   changes: [Change],
   until: Moment?,
-) -> List<Text> {
+) -> List<Warning> {
   if until is some(end) and end < begins {
-    return ["the process logs begin after the report's time, so they show no holdouts"]
+    text = "the process logs begin after the report's time, so they show no holdouts"
+    return [Warning { text, doubt: :lasting }]
   }
 
   // A library's first record only says what was already there.
@@ -132,8 +147,10 @@ fn late_beginning(
         and not advisory.is_old(change.to)
     })
 
-    "{fix.place}: the fix for {advisory.name} comes before the process logs begin, "
+    // Any reboot is in the process logs, and so comes after the fix.
+    text = "{fix.place}: the fix for {advisory.name} comes before the process logs begin, "
       + "so its wait for a restart may be too short"
+    Warning { text, doubt: :until_reboot }
   })
 }
 
@@ -170,18 +187,34 @@ fn Replay.play(edit self, record: Record) {
     @audit.now == record.at and @audit.applied == old @audit.applied + [(record.at, record.event)]
   }
 
+  // No warning is lost. A reboot settles just those that were waiting for one, and nothing else
+  // settles any.
+  claim @warnings.size >= old @warnings.size
+  claim every i, was in old @warnings {
+    is_settled = record.event is :boot and was.doubt == :until_reboot
+    @warnings[i] == if is_settled { Warning { ..was, doubt: :settled } } else { was }
+  }
+
+  // An earlier reboot doesn't settle a warning about this record.
+  claim every i in old @warnings.size..@warnings.size {
+    @warnings[i].doubt is :until_reboot | :harmless
+  }
+
   match record.event {
     :start(pid, program, _) => @check_loads(record, pid, program.libraries)
     :reload(pid, libraries) => @check_loads(record, pid, libraries)
     :fork(_, child) => if @audit.machine.processes.has(child) {
-      @warnings.push(
-        "{record.place}: id {child} is reused, so its earlier process is taken to end here"
+      @warn(
+        record,
+        :until_reboot,
+        "id {child} is reused, so its earlier process is taken to end here",
       )
     }
     :exit(pid) => if not @audit.machine.processes.has(pid) {
-      @warnings.push("{record.place}: process {pid} exits, but wasn't known to be running")
+      @warn(record, :until_reboot, "process {pid} exits, but wasn't known to be running")
     }
-    :install(_, _) | :remove(_) | :boot => {}
+    :boot => @settle_warnings()
+    :install(_, _) | :remove(_) => {}
   }
 
   @audit.advance(record.at)
@@ -198,18 +231,36 @@ fn Replay.check_loads(edit self, record: Record, pid: Pid, libraries: [Text]) {
     // Many logs only give whole seconds, so within one they can't show which came first.
     if @changes.get(record.at.seconds())?.get(library) is some(changed) {
       side = if record.at < changed { "before" } else { "after" }
-      @warnings.push(
-        "{record.place}: process {pid} loads {library} in the second that it changed, "
-          + "and is taken to come {side} the change"
+      @warn(
+        record,
+        :until_reboot,
+        "process {pid} loads {library} in the second that it changed, "
+          + "and is taken to come {side} the change",
       )
     }
 
     if @never_unknown.has(library) and @audit.machine.disk.copy_of(library) == :unknown {
       @never_unknown.swap_remove(library)
-      @warnings.push(
-        "{record.place}: process {pid} loads {library} before the package logs give its version, "
-          + "and all such copies count as old"
+      @warn(
+        record,
+        :harmless,
+        "process {pid} loads {library} before the package logs give its version, "
+          + "and all such copies count as old",
       )
     }
   }
+}
+
+fn Replay.warn(edit self, record: Record, doubt: Doubt, text: Str) {
+  require doubt != :settled
+
+  @warnings.push(Warning { text: "{record.place}: {text}", doubt })
+}
+
+fn Replay.settle_warnings(edit self) {
+  for index in @before_reboot..@warnings.size {
+    if @warnings[index].doubt == :until_reboot { @warnings[index].doubt = :settled }
+  }
+
+  @before_reboot = @warnings.size
 }

@@ -24,6 +24,7 @@ fn replayed(processes: [(Int, Event)], until: Moment? = none) -> Replay {
 }
 
 fn Replay.holdouts(self) -> List<Pid> { @audit.watches[0].holders.service_of.keys() }
+fn Replay.texts(self) -> List<Text> { @warnings.map(warning => warning.text) }
 
 test "the logs are interleaved by time, and end at their last record" {
   replay = replayed([(11, start_server(1)), (13, start_server(2))])
@@ -40,7 +41,7 @@ test "a replay can end before, at or after the last record" {
 test "a start that ties with an upgrade gets the new copy, with a warning" {
   replay = replayed([(1, start_server(1)), (12, each(start_server(1), :reload(1, ["ssl"])))])
   expect replay.holdouts().is_empty()
-  expect replay.warnings == [
+  expect replay.texts() == [
     "log:2: process 1 loads ssl in the second that it changed, and is taken to come after the change",
   ]
 }
@@ -58,14 +59,14 @@ test "process records that tie keep their order" {
 test "records that are out of order are sorted, with a warning" {
   replay = replayed([(2, :fork(1, 2)), (1, start_server(1))])
   expect replay.holdouts() == [1, 2]
-  expect replay.warnings == ["log:2: time goes backward here, so the records were sorted by time"]
+  expect replay.texts() == ["log:2: time goes backward here, so the records were sorted by time"]
 }
 
 test "a missing record is warned of if the rest still makes sense" {
   replay =
     replayed([(1, start_server(1)), (13, start_server(2)), (14, :fork(2, 1)), (15, :exit(9))])
   expect replay.holdouts().is_empty() and replay.audit.watches[0].restart_wait == 2h
-  expect replay.warnings == [
+  expect replay.texts() == [
     "log:3: id 1 is reused, so its earlier process is taken to end here",
     "log:4: process 9 exits, but wasn't known to be running",
   ]
@@ -73,8 +74,13 @@ test "a missing record is warned of if the rest still makes sense" {
 
 test "process logs that begin by the time of the fix, and of the report, aren't late" {
   expect replayed([(12, :boot)], until: hour(12)).warnings.is_empty()
-  expect replayed([(13, :boot), (11, :boot)]).warnings
+  expect replayed([(13, :boot), (11, :boot)]).texts()
     == ["log:2: time goes backward here, so the records were sorted by time"]
+}
+
+test "a reboot settles the warnings before it and not those after, even in a tie" {
+  replay = replayed([(1, :exit(7)), (1, :boot), (1, :exit(8)), (20, :boot)], until: hour(19))
+  expect replay.warnings.map(warning => warning.leaves_doubt()) == [false, true]
 }
 
 test "a fork by an unknown process is refused" {
@@ -85,7 +91,7 @@ test "a fork by an unknown process is refused" {
 test "copies from before the package logs count as old, with one warning" {
   replay = replayed([(-2, start_server(1)), (-1, start_server(2))])
   expect replay.holdouts() == [1, 2]
-  expect replay.warnings == [
+  expect replay.texts() == [
     "log:1: process 1 loads ssl before the package logs give its version, "
       + "and all such copies count as old",
   ]
@@ -128,7 +134,7 @@ test "a log in whole seconds gives the same holdouts as an exact one, or else a 
   exact = replayed_in_ticks(changes, loads, 1, 1)
   rounded = replayed_in_ticks(changes, loads, each(1, 4), each(1, 4))
   expect rounded.holdouts().sorted() == exact.holdouts().sorted()
-    or rounded.warnings.any(warning => warning.contains("in the second that it changed"))
+    or rounded.texts().any(text => text.contains("in the second that it changed"))
 }
 
 type Hour = Int where 1 <= it <= 8
@@ -151,5 +157,5 @@ test "leaving out the process records before a reboot changes no wait or result,
   cut = Replay([ssl_advisory()], packages, records_of([(reboot * 2, :boot)]), end)
   expect (cut.audit.watches[0].restart_wait, cut.audit.watches[0].phase())
       == (whole.audit.watches[0].restart_wait, whole.audit.watches[0].phase())
-    or cut.warnings.any(warning => warning.contains("the process logs begin"))
+    or cut.texts().any(text => text.contains("the process logs begin"))
 }

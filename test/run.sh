@@ -37,13 +37,24 @@ expect_text out 'Wait for a restart     4d'
 expect_exit 1 "$PROGRAM" "$@" --processes processes --at 2026-01-05T00:00:00Z
 expect_text out 'A (ssl): patched but still running'
 
+echo '2026-01-08T00:00:00Z exit 7' > doubtful
+expect_exit 4 "$PROGRAM" "$@" --processes processes --processes doubtful
+expect_text out 'A (ssl): fixed'
+expect_text err "process 7 exits, but wasn't known to be running"
+
 expect_exit 2 "$PROGRAM" "$@" --processes missing
 expect_text err 'no such file or folder'
 
 if [ -w /dev/full ]; then
   expect_exit 3 sh -c '"$@" > /dev/full' sh "$PROGRAM" "$@" --processes processes
   expect_text err 'the report is incomplete'
+  expect_exit 3 sh -c '"$@" > /dev/full' sh "$PROGRAM" "$@" --processes doubtful --processes processes
+
+  # A warning that can't be printed still counts, and doesn't cost the report.
+  expect_exit 4 sh -c '"$@" 2> /dev/full' sh "$PROGRAM" "$@" --processes doubtful --processes processes
+  expect_text out 'A (ssl): fixed'
 fi
 
 expect_exit 0 "$PROGRAM" --help
 expect_text out usage
+expect_text out '4 if every advisory reads as fixed'
