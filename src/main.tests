@@ -419,3 +419,24 @@ test "a reboot doesn't settle an advisory whose library no program uses" with sc
     expect run.stderr == "holdouts: warning: no listed program uses ssl, which ADV-1 is about\n"
   })
 }
+
+test "an advisory without its package's epoch gives 4, unless it says that the epoch is 0"
+    with scenarios {
+  with_example(() => {
+    machine = Inputs {
+      advisories: "ADV-2 2026-03-02T09:00:00Z zlib 1.2.13-1\n",
+      programs: "nginx zlib\n",
+      packages: "2026-03-01T00:00:00Z install zlib 1:1.2.11-1\n",
+      processes: early_start,
+    }
+
+    run = machine.run("--at 2026-03-05T00:00:00Z")
+    expect run.exit_code == 4 and run.stdout.contains("ADV-2 (zlib): fixed\n")
+    expect run.stderr
+      == "holdouts: warning: ADV-2's fix has no epoch, but the package logs give one for zlib, "
+        + "so add the fix's, even if it's 0\n"
+
+    meant = Inputs { ..machine, advisories: "ADV-2 2026-03-02T09:00:00Z zlib 0:1.2.13-1\n" }.run()
+    expect meant.exit_code == 0 and meant.stderr == ""
+  })
+}
