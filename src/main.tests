@@ -440,3 +440,45 @@ test "an advisory without its package's epoch gives 4, unless it says that the e
     expect meant.exit_code == 0 and meant.stderr == ""
   })
 }
+
+// Every way in which a package log can give a version, which goes in place of V.
+const version_lines: List<Text> = [
+  "T00:00:00Z install ssl V",
+  "T00:00:00Z upgrade ssl V",
+  "T00:00:00Z rollback ssl V",
+  "T00:00:00Z status installed ssl V",
+  "T00:00:00Z status config-files ssl V",
+  " 00:00:00 status unpacked ssl V",
+  " 00:00:00 status half-installed ssl V",
+  " 00:00:00 status config-files ssl V",
+  " 00:00:00 install ssl <none> V",
+  " 00:00:00 upgrade ssl V 4",
+  " 00:00:00 upgrade ssl 4 V",
+  " 00:00:00 remove ssl V <none>",
+  " 00:00:00 purge ssl V <none>",
+  " 00:00:00 disappear ssl V <none>",
+  " 00:00:00 configure ssl V <none>",
+  " 00:00:00 trigproc ssl V <none>",
+]
+
+test "a fix with no epoch is in doubt just if some line gives its library one above 0"
+    with scenarios {
+  fix_epoch = each("", "0:", "1:")
+  (epoch, is_above_zero) = each(("", false), ("00:", false), ("1:", true), ("010:", true))
+  library = each("ssl", "zlib")
+  with_example(
+    () => for line in version_lines {
+      // The line is in a second file and after --at, and there's a reboot after the fix.
+      given = line.replace("ssl", library).replace("V", "{epoch}4")
+      write_file("more", "2026-03-09{given}\n2026-03-09 01:00:00 status installed bash 5\n")
+      run = Inputs {
+        advisories: "ADV-1 2026-03-02T09:00:00Z ssl {fix_epoch}3.0.14-1\n",
+        processes: "{early_start}2026-03-04T00:00:00Z reboot\n",
+      }.run("--packages more --zone UTC --at 2026-03-05T00:00:00Z")
+
+      is_in_doubt = fix_epoch == "" and is_above_zero and library == "ssl"
+      expect run.exit_code == if fix_epoch == "1:" { 1 } else if is_in_doubt { 4 } else { 0 }
+      expect if is_in_doubt { run.stderr.contains("epoch") } else { run.stderr == "" }
+    }
+  )
+}
