@@ -2,7 +2,6 @@
 
 ## Open questions about the spec
 - **Should a last line with no line end be refused?** It's accepted, since files written by hand often end so. But an advisory that's cut short from `3.0.14-1` to `3.0` then counts as fixed, with no warning.
-- **Should an advisory without its package's epoch be doubted?** Any `1:…` comes after any version with no epoch, so the advisory counts as fixed, with no warning. That's right if the epoch was added later, and wrong if it was left out.
 - **Should a program that starts while its library is removed be doubted?** It holds no copy, with no warning. If the package was only renamed, as `libssl3` was to `libssl3t64`, its advisories count as fixed unless the new name is listed too.
 - **Should a dpkg.log with no status lines be refused?** One that's been filtered down to its `upgrade` lines adds no records, with no warning, so a rollback in it is missed.
 
@@ -32,6 +31,7 @@
 - An advisory that's published after the report's time is still reported, with no wait for installation yet.
 - A program that has several lines uses the libraries of all of them. A reload may name a library that isn't among them.
 - A warning asks about a library's spelling if an advisory is about it and no program uses it, or if a program uses it and no package log or advisory mentions it.
+- The epoch warning looks at every version in the package logs, including those after `--at` and those in dpkg's lines that put nothing on disk.
 - Process records with the same time keep their order. Records that are out of order are sorted, with a warning.
 - If a package changes and a process starts at the same time, the change comes first. A process that loads a library in the second that it changes gets a warning, whichever is logged first.
 - Process logs that begin after the report's time get a warning. So does each advisory whose fix replaced a known old copy before they begin.

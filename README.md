@@ -63,7 +63,7 @@ Each file is lines of words, and a word that begins with `#` starts a comment. A
 | | `TIME exit PID` | It ends, and its children carry on. |
 | | `TIME reboot` | Every process ends. |
 
-Versions are ordered as Debian orders them, so `1.0~rc1` < `1.0` < `1.0-1` < `1.0a` < `1.10` < `1:0.1`. If a package's versions have an epoch, such as that `1:`, its advisory needs it too, or every copy counts as fixed.
+Versions are ordered as Debian orders them, so `1.0~rc1` < `1.0` < `1.0-1` < `1.0a` < `1.10` < `1:0.1`. If a package's versions have an epoch, such as that `1:`, its advisory needs it too, or every copy counts as fixed. So a fix with no epoch gets a warning if the package logs give its library one above 0. If you mean epoch 0, write it, as in `0:1.2.13-1`.
 
 Begin the package log with a line for each library that was already there, and a `remove` for any advisory's library that wasn't. Otherwise its version is unknown and counts as old. Begin the process log before the fixes were installed: at a reboot, or with a `start` for each process that was already running, at the time that it loaded its libraries. A process that the logs never mention can't be reported.
 
@@ -93,7 +93,7 @@ These are proved for any records and advisories, once they've been read. They ta
 **The exit code,** once the options are accepted
 - It's 2, with no report, if a file can't be read, a line is refused or there are no advisories. The only other causes of a 2 are process logs with no records, and a fork or a reload by a process that isn't running.
 - Otherwise it's 3 if writing the report fails, and 1 if any advisory has an old copy left, on disk or in a process. If none has, it's 4 if a warning that's marked as leaving doubt was printed, and 0 if none was.
-- Each warning that the replay or the check of spellings gives is printed. Only a reboot that's replayed later settles one, and it settles just those that are marked as waiting for a reboot.
+- Each warning that the replay, or the check of spellings or of epochs, gives is printed. Only a reboot that's replayed later settles one, and it settles just those that are marked as waiting for a reboot.
 
 The proofs stop here, and the rest is only tested:
 - **Reading:** turning lines into records, deciding which lines and logs to refuse, and handing each file's records to the merge. Rule 7 of NOTES.md rests on these tests.

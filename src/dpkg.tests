@@ -3,7 +3,7 @@ import ./logs
 import ./samples { hour, install_ssl, refusal, source_of }
 
 fn read_in_berlin(log: Str) -> List<(Moment, Event)> {
-  records = logs.read_package_log(source_of(log), tzdata.load("Europe/Berlin"))
+  records = logs.read_package_log(source_of(log), tzdata.load("Europe/Berlin")).records
   records.map(record => (record.at, record.event))
 }
 

@@ -2,6 +2,7 @@
 import ./advisory { Advisory }
 import ./events { Program }
 import ./input { Mistake, Source, read_time, read_version }
+import ./version { written_epoch }
 import ./warning { Warning }
 
 pub type Programs = Map<Text, Frozen<Program>>
@@ -67,4 +68,19 @@ pub fn spelling_warnings(
   }
 
   texts.map(text => Warning { text, doubt: :lasting })
+}
+
+// Any version with an epoch above 0 comes after a fix with none, however old it is.
+pub fn epoch_warnings(advisories: [Advisory], with_epoch: Set<Text>) -> List<Warning> {
+  claim every warning in result { warning.doubt == :lasting }
+
+  advisories
+    .filter(
+      advisory => written_epoch(advisory.fixed_in.text) is none and with_epoch.has(advisory.library)
+    )
+    .map(advisory => Warning {
+      text: "{advisory.name}'s fix has no epoch, but the package logs give one for {advisory.library}, "
+        + "so add the fix's, even if it's 0",
+      doubt: :lasting,
+    })
 }

@@ -4,23 +4,30 @@ import ./dpkg
 import ./events { Event, Pid, Program }
 import ./input { Mistake, Place, Source, read_time, read_version }
 import ./lists { Programs }
+import ./version { written_epoch }
 
 pub data Record { at: Moment, event: Event, place: Place }
 
-pub fn read_package_log(source: Source, dpkg_zone: Zone? = none) -> List<Record> {
-  var records = List<Record>(), dpkg_reader = dpkg.Reader()
+// `with_epoch` has the libraries to which any line gives an epoch above 0, even if it adds no
+// record.
+pub data PackageLog { records: List<Record>, with_epoch: Set<Text> }
+
+pub fn read_package_log(source: Source, dpkg_zone: Zone? = none) -> PackageLog {
+  var records = List<Record>(), with_epoch = Set<Text>(), dpkg_reader = dpkg.Reader()
   source.each_line((place, words) => {
     if dpkg.local_time(words) is some(local) {
+      note_epochs(words[2..], edit with_epoch)
       event = dpkg_reader.event_of(words[2..]) else return
       records.push(Record { at: dpkg.moment_of(local, dpkg_zone), event, place })
     } else {
       at = read_time(words[0])
+      note_epochs(words[1..], edit with_epoch)
       event = package_event(words[1..], edit dpkg_reader) else return
       records.push(Record { at, event, place })
     }
   })
 
-  records
+  PackageLog { records, with_epoch }
 }
 
 pub fn read_process_log(source: Source, programs: Programs) -> List<Record> {
@@ -41,6 +48,21 @@ fn package_event(words: [Str], edit dpkg_reader: dpkg.Reader) -> Event? {
     ["status", ..] => dpkg_reader.event_of(words)
     else => fail Mistake {
       reason: "expected install, upgrade or rollback LIBRARY VERSION, or remove LIBRARY",
+    }
+  }
+}
+
+// Takes the words after the time.
+fn note_epochs(words: [Str], edit with_epoch: Set<Text>) {
+  (library, versions) = match words {
+    ["status", _, library, ..] => (library, words[3..])
+    [_, library, ..] => (library, words[2..])
+    else => return
+  }
+
+  for version in versions {
+    if written_epoch(version) is some(epoch) and epoch.bytes.any(digit => digit != '0') {
+      with_epoch.add(library)
     }
   }
 }

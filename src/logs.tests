@@ -10,8 +10,9 @@ fn process_records(lines: [Str]) -> List<Record> {
 }
 
 test "each kind of package record is read" {
-  records =
-    read_package_log(log_of(["install ssl 1", "upgrade ssl 3", "rollback ssl 2", "remove ssl"]))
+  records = read_package_log(log_of([
+    "install ssl 1", "upgrade ssl 3", "rollback ssl 2", "remove ssl",
+  ])).records
   expect records.all(record => record.at == hour(1))
   expect records.map(record => record.event)
     == [install_ssl("1"), install_ssl("3"), install_ssl("2"), :remove("ssl")]

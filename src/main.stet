@@ -69,6 +69,7 @@ fn replay_files(options: Options) -> Findings {
   claim if succeeds {
     every Replay.new(_, _, _, _) returned replay { is_among(replay.warnings, result) }
       and every lists.spelling_warnings(_, _, _) returned warnings { is_among(warnings, result) }
+      and every lists.epoch_warnings(_, _) returned warnings { is_among(warnings, result) }
   }
 
   // Good input isn't refused: a file or a line is at fault, or else an input is empty.
@@ -84,7 +85,13 @@ fn replay_files(options: Options) -> Findings {
   advisories = lists.read_advisories(read_source(options.advisories))
   programs = lists.read_programs(read_source(options.programs))
   dpkg_zone = options.zone.map(name => tzdata.load(name) else panic("a ZoneName names a zone"))
-  packages = options.packages.flat_map(file => logs.read_package_log(read_source(file), dpkg_zone))
+  var packages = List<logs.Record>(), with_epoch = Set<Text>()
+  for file in options.packages {
+    log = logs.read_package_log(read_source(file), dpkg_zone)
+    with_epoch.add_all(log.with_epoch)
+    packages.append(take log.records)
+  }
+
   var processes = List<logs.Record>()
   for file in options.processes {
     invariant if processes.is_empty() {
@@ -99,7 +106,9 @@ fn replay_files(options: Options) -> Findings {
 
   logged = Set<Text>.of(packages.filter_map(record => record.event.library()))
   replay = Replay(advisories, packages, processes, options.at)
-  warnings = lists.spelling_warnings(advisories, programs, logged) + replay.warnings
+  warnings = lists.spelling_warnings(advisories, programs, logged)
+    + lists.epoch_warnings(advisories, with_epoch)
+    + replay.warnings
   Findings { audit: replay.audit, warnings }
 }
 

@@ -24,6 +24,12 @@ pub fn Version.parse(text: Str) -> Version? {
 
 pub fn Version.is_before(self, other: Version) -> Bool { @key < other.key }
 
+// The epoch that a word begins with, if one is written.
+pub fn written_epoch(word: Str) -> Str? {
+  length = word.bytes.skip(0, digits)
+  if word.get(length) == ':' { word[..length] } else { none }
+}
+
 fn is_allowed(byte: u8) -> Bool {
   byte.is_digit() or byte.is_letter() or byte is '.' | '+' | '~' | '-' | ':' | '_'
 }
