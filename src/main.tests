@@ -482,3 +482,23 @@ test "a fix with no epoch is in doubt just if some line gives its library one ab
     }
   )
 }
+
+test "a start after its library was renamed gives 4" with scenarios {
+  with_example(() => {
+    run = Inputs {
+      packages: """
+        2026-02-01T00:00:00Z install ssl 3.0.9-1
+        2026-02-02T00:00:00Z remove ssl
+        2026-02-02T00:00:00Z install sslt64 3.0.9-2
+
+        """,
+      processes: "2026-02-01T01:00:00Z reboot\n2026-02-03T01:00:00Z start 300 nginx web\n{early_start}",
+    }.run("--at 2026-03-05T00:00:00Z")
+
+    expect run.exit_code == 4 and run.stdout.contains("ADV-1 (ssl): fixed\n")
+    expect run.stderr.lines() == [
+      "holdouts: warning: processes:2: process 300 loads ssl while it's logged as removed, and is taken to hold no copy",
+      "holdouts: warning: processes:4: process 400 loads ssl while it's logged as removed, and is taken to hold no copy",
+    ]
+  })
+}
