@@ -66,7 +66,8 @@ pub fn Case.random_patched(edit rng: random.Rng) -> Case {
     .map(entry => { Entry { ..entry, hour: rng.below(last_hour) + 1 } })
 
   for library in Library.all {
-    if rng.below(8) > 0 { case.add(:packages1, 1, :install(library, few(edit rng))) }
+    baseline: Step = if rng.below(4) == 0 { :remove(library) } else { :install(library, few(edit rng)) }
+    if rng.below(8) > 0 { case.add(:packages1, 1, baseline) }
     if rng.below(8) > 0 { case.add(:packages2, last_hour + 1, :install(library, 3)) }
   }
 
@@ -194,12 +195,17 @@ fn Case.is_doubtful_step(self, past: [Step], step: Step) -> Bool {
     :install(_, _) | :remove(_) => hour_after(past) < @first_process_hour() and @flaws.any(flaw => {
       model.unknown < on_disk(past, flaw.library) < flaw.fix and not flaw.is_on_disk(past + [step])
     })
-    :run_server(_, _) => Library.all.any(library => has_just_changed(past, library))
-    :reload(_, some(library)) => has_just_changed(past, library)
+    :run_server(_, _) => Library.all.any(library => @is_doubtful_load(past, library))
+    :reload(_, some(library)) => @is_doubtful_load(past, library)
     :fork(_, child) => running(past, child, :ssl) is not none
     :exit(pid) => running(past, pid, :ssl) is none
     :wait_an_hour | :boot | :run_shell(_) | :reload(_, none) => false
   }
+}
+
+fn Case.is_doubtful_load(self, past: [Step], library: Library) -> Bool {
+  has_just_changed(past, library)
+    or (on_disk(past, library) == model.no_copy and @flaws.any(flaw => flaw.library == library))
 }
 
 fn has_just_changed(past: [Step], library: Library) -> Bool {

@@ -159,3 +159,37 @@ test "leaving out the process records before a reboot changes no wait or result,
       == (whole.audit.watches[0].restart_wait, whole.audit.watches[0].phase())
     or cut.texts().any(text => text.contains("the process logs begin"))
 }
+
+// The advisory is about ssl, and the server uses zlib too.
+type Move = install | remove | remove_zlib | reboot | start | reload
+
+test "each boot's first load of a removed library is warned of, and the last boot's leaves doubt" (
+  moves: List<Move>,
+) {
+  var packages: List<(Int, Event)> = [(0, install_ssl("1"))], processes = List<(Int, Event)>()
+  var expected = List<Text>(), is_removed = false, is_running = false, is_in_doubt = false
+  processes.push((0, :boot))
+  for index, move in moves {
+    at = index + 1
+    match move {
+      :install => packages.push((at, install_ssl("2")))
+      :remove => packages.push((at, :remove("ssl")))
+      :remove_zlib => packages.push((at, :remove("zlib")))
+      :reboot => processes.push((at, :boot))
+      :reload if is_running => processes.push((at, :reload(1, ["ssl", "zlib"])))
+      :start | :reload => processes.push((at, start_server(1)))
+    }
+
+    if move is :install | :remove { is_removed = move == :remove }
+    if move is :reboot | :start | :reload { is_running = move != :reboot }
+    if move is :reboot { is_in_doubt = false }
+    if move is :start | :reload and is_removed and not is_in_doubt {
+      expected.push("log:{processes.size}: process 1 loads ssl while it's logged as removed")
+      is_in_doubt = true
+    }
+  }
+
+  replay = Replay([ssl_advisory()], records_of(packages), records_of(processes), none)
+  expect replay.texts().map(text => "{text.cut(',').0}") == expected
+  expect replay.warnings.any(warning => warning.leaves_doubt()) == is_in_doubt
+}
