@@ -2,7 +2,6 @@
 
 ## Open questions about the spec
 - **Should a last line with no line end be refused?** It's accepted, since files written by hand often end so. But an advisory that's cut short from `3.0.14-1` to `3.0` then counts as fixed, with no warning.
-- **Should a program that starts while its library is removed be doubted?** It holds no copy, with no warning. If the package was only renamed, as `libssl3` was to `libssl3t64`, its advisories count as fixed unless the new name is listed too.
 - **Should a dpkg.log with no status lines be refused?** One that's been filtered down to its `upgrade` lines adds no records, with no warning, so a rollback in it is missed.
 
 ## Rules that must always hold
@@ -26,7 +25,7 @@
 - A library counts as old, with a warning, until the package logs mention it. So one that's first installed a month after its advisory shows a month's wait, even if dpkg.log says that there was none before.
 - A start that names no service keeps the one that was named for that process or inherited by it. If none was, the service is the program's name.
 - A report lists each service that ever held an old copy. While the copy on disk is old, none of them is called fixed.
-- Removing a library ends the wait for installation, as a fix would. A program that starts while it's removed holds no copy of it.
+- Removing a library ends the wait for installation, as a fix would. A process that loads it while it's removed holds no copy of it. If an advisory is about it, the first such start or reload gets a warning, and so does the first after each reboot.
 - An advisory may have a line for each of several libraries, and each line is reported and counted by itself. Two lines for the same library are refused.
 - An advisory that's published after the report's time is still reported, with no wait for installation yet.
 - A program that has several lines uses the libraries of all of them. A reload may name a library that isn't among them.

@@ -67,6 +67,8 @@ Versions are ordered as Debian orders them, so `1.0~rc1` < `1.0` < `1.0-1` < `1.
 
 Begin the package log with a line for each library that was already there, and a `remove` for any advisory's library that wasn't. Otherwise its version is unknown and counts as old. Begin the process log before the fixes were installed: at a reboot, or with a `start` for each process that was already running, at the time that it loaded its libraries. A process that the logs never mention can't be reported.
 
+If a package is renamed, as `libssl3` was to `libssl3t64`, give the new name in the advisories and the programs too. Under the old name it's just removed, and a process that then loads it holds no copy, with a warning.
+
 A package log may also be a `dpkg.log`. Give it whole, since only its `status` lines change what's on disk. Its times are local, so add the machine's zone, as in `--zone Europe/Berlin`. Its names include the architecture, as in `libssl3:amd64`.
 
 ## What's proved, and what's tested

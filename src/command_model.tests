@@ -66,7 +66,12 @@ pub fn Case.random_patched(edit rng: random.Rng) -> Case {
     .map(entry => { Entry { ..entry, hour: rng.below(last_hour) + 1 } })
 
   for library in Library.all {
-    baseline: Step = if rng.below(4) == 0 { :remove(library) } else { :install(library, few(edit rng)) }
+    baseline: Step = if rng.below(4) == 0 {
+      :remove(library)
+    } else {
+      :install(library, few(edit rng))
+    }
+
     if rng.below(8) > 0 { case.add(:packages1, 1, baseline) }
     if rng.below(8) > 0 { case.add(:packages2, last_hour + 1, :install(library, 3)) }
   }

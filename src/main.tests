@@ -147,14 +147,19 @@ test "a microsecond decides which copy a process gets, whatever the offsets" wit
 }
 
 test "a start is warned of for the rest of the second in which its library changed" with scenarios {
-  changes: List<Str> = [
-    "08:00:00Z install ssl 1",
-    each("10:00:00Z upgrade ssl 2", "10:00:00Z remove ssl"),
-  ]
+  (change, other_warnings) = each(
+    ("10:00:00Z upgrade ssl 2", ""),
+    (
+      "10:00:00Z remove ssl",
+      "holdouts: warning: processes:2: process 1 loads ssl while it's logged as removed, and is taken to hold no copy\n",
+    ),
+  )
+  changes: List<Str> = ["08:00:00Z install ssl 1", change]
   with_example(() => {
     expect run_on_day(changes, ["10:00:00.999Z start 1 server"]).stderr
       .contains("processes:1: process 1 loads ssl in the second that it changed")
-    expect run_on_day(changes, ["08:00:00Z reboot", "10:00:01Z start 1 server"]).stderr == ""
+    expect run_on_day(changes, ["08:00:00Z reboot", "10:00:01Z start 1 server"]).stderr
+      == other_warnings
   })
 }
 

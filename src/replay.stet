@@ -19,8 +19,12 @@ pub type Replay {
   // How many of the warnings came before the latest reboot.
   before_reboot: Size = 0,
   changes: ChangesBySecond,
-  // The advisories' libraries that no process has yet loaded at an unknown version.
+  // The libraries that the advisories are about.
+  advised: Set<Text>,
+  // Those that no process has yet loaded at an unknown version.
   never_unknown: Set<Text>,
+  // Those that a process has loaded while they were removed, since the latest reboot.
+  loaded_while_removed: Set<Text> = Set(),
 }
   claim @before_reboot <= @warnings.size
   claim every i, warning in @warnings {
@@ -56,7 +60,7 @@ pub fn Replay.new(
 
   var warnings = [disorder(packages), disorder(processes)].filter_map(warning => warning)
     + advisories.filter_map(advisory => missing_baseline(advisory, packages))
-  never_unknown = Set.of(advisories.map(advisory => advisory.library))
+  advised = Set.of(advisories.map(advisory => advisory.library))
   first_process = processes.min_by(record => record.at)?.at
   records = merged(packages, processes)
   changes = disk_changes(records)
@@ -68,7 +72,8 @@ pub fn Replay.new(
     audit: Audit(advisories),
     warnings,
     changes: by_second(changes),
-    never_unknown,
+    advised,
+    never_unknown: advised,
   }
 
   for index, record in records {
@@ -213,7 +218,10 @@ fn Replay.play(edit self, record: Record) {
     :exit(pid) => if not @audit.machine.processes.has(pid) {
       @warn(record, :until_reboot, "process {pid} exits, but wasn't known to be running")
     }
-    :boot => @settle_warnings()
+    :boot => {
+      @settle_warnings()
+      @loaded_while_removed.clear()
+    }
     :install(_, _) | :remove(_) => {}
   }
 
@@ -239,7 +247,20 @@ fn Replay.check_loads(edit self, record: Record, pid: Pid, libraries: [Text]) {
       )
     }
 
-    if @never_unknown.has(library) and @audit.machine.disk.copy_of(library) == :unknown {
+    if not @advised.has(library) { continue }
+    on_disk = @audit.machine.disk.copy_of(library)
+
+    // The package may only have been renamed, and still be old.
+    if on_disk is :absent and not @loaded_while_removed.has(library) {
+      @loaded_while_removed.add(library)
+      @warn(
+        record,
+        :until_reboot,
+        "process {pid} loads {library} while it's logged as removed, and is taken to hold no copy",
+      )
+    }
+
+    if on_disk is :unknown and @never_unknown.has(library) {
       @never_unknown.swap_remove(library)
       @warn(
         record,
