@@ -507,3 +507,20 @@ test "a start after its library was renamed gives 4" with scenarios {
     ]
   })
 }
+
+test "a dpkg.log that's filtered to its upgrade lines is refused, even beside a whole one"
+    with scenarios {
+  with_example(() => {
+    write_file("whole.log", "2026-03-03 07:00:00 status installed ssl 3.0.14-1\n")
+    write_file("dpkg.log", "2026-03-04 10:00:00 upgrade ssl 3.0.14-1 3.0.9-1\n")
+    machine = Inputs {
+      processes: "2026-03-01T01:00:00Z reboot\n2026-03-04T12:00:00Z start 400 nginx web\n",
+    }
+
+    for others in ["", "--packages whole.log "] {
+      expect machine.run("{others}--packages dpkg.log --zone UTC") == refused(
+        "dpkg.log:1: the file has this line of dpkg's but no status line, so give dpkg's whole log"
+      )
+    }
+  })
+}
