@@ -120,3 +120,36 @@ test "after each line, the version on disk is the oldest that a program could lo
     if outcome == :works { installed = to }
   }
 }
+
+// `is_job` says that the line tells of a change, which only a status line can confirm.
+table Line        | text: Str                                | is_job: Bool | is_status: Bool {
+  install         | " 02:00:00 install ssl <none> 2"         | true         | false
+  upgrade         | " 02:00:00 upgrade ssl 2 1"              | true         | false
+  remove          | " 02:00:00 remove ssl 2 <none>"          | true         | false
+  purge           | " 02:00:00 purge ssl 2 <none>"           | true         | false
+  disappear       | " 02:00:00 disappear ssl 2 <none>"       | true         | false
+  configure       | " 02:00:00 configure ssl 2 <none>"       | false        | false
+  trigproc        | " 02:00:00 trigproc ssl 2 <none>"        | false        | false
+  startup         | " 02:00:00 startup packages remove"      | false        | false
+  conffile        | " 02:00:00 conffile status keep"         | false        | false
+  install_by_hand | "T01:00:00Z install ssl 2"               | false        | false
+  upgrade_by_hand | "T01:00:00Z upgrade ssl 2"               | false        | false
+  remove_by_hand  | "T01:00:00Z remove ssl # status"         | false        | false
+  installed       | " 02:00:00 status installed zlib 2"      | false        | true
+  half_installed  | " 02:00:00 status half-installed zlib 2" | false        | true
+  with_offset     | "T02:00:00+01:00 status installed ssl 2" | false        | true
+}
+
+test "a file is refused just if it has one of dpkg's jobs and no status line" {
+  for first in Line.all {
+    for second in Line.all {
+      for third in Line.all {
+        lines = [first, second, third]
+        log = lines.map(line => "1970-01-01{line.text}\n").join("")
+        place = refusal(() => read_in_berlin(log)).map(message => "{message.cut(' ').0}")
+        first_job = lines.find_where(line => line.is_job).map(index => "in:{index + 1}:")
+        expect place == if lines.any(line => line.is_status) { none } else { first_job }
+      }
+    }
+  }
+}
