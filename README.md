@@ -69,7 +69,7 @@ Begin the package log with a line for each library that was already there, and a
 
 If a package is renamed, as `libssl3` was to `libssl3t64`, give the new name in the advisories and the programs too. Under the old name it's just removed, and a process that then loads it holds no copy, with a warning.
 
-A package log may also be a `dpkg.log`. Give it whole, since only its `status` lines change what's on disk. Its times are local, so add the machine's zone, as in `--zone Europe/Berlin`. Its names include the architecture, as in `libssl3:amd64`.
+A package log may also be a `dpkg.log`. Give it whole, since only its `status` lines change what's on disk. A file with one of dpkg's `install`, `upgrade`, `remove`, `purge` or `disappear` lines and no `status` line is refused, but one that has lost only some of its `status` lines isn't noticed. dpkg's times are local, so add the machine's zone, as in `--zone Europe/Berlin`. Its names include the architecture, as in `libssl3:amd64`.
 
 ## What's proved, and what's tested
 These are proved for any records and advisories, once they've been read. They take the logs for the whole story, and can't show that nothing is missing from them.
@@ -93,7 +93,7 @@ These are proved for any records and advisories, once they've been read. They ta
 - A service's wait is all the time in which the copy on disk wasn't old and one of its own processes held an old one. It lies between zero and its advisory's wait for a restart.
 
 **The exit code,** once the options are accepted
-- It's 2, with no report, if a file can't be read, a line is refused or there are no advisories. The only other causes of a 2 are process logs with no records, and a fork or a reload by a process that isn't running.
+- It's 2, with no report, if a file can't be read, a line is refused or there are no advisories. The only other causes of a 2 are a dpkg.log that's refused for having no `status` line, process logs with no records, and a fork or a reload by a process that isn't running.
 - Otherwise it's 3 if writing the report fails, and 1 if any advisory has an old copy left, on disk or in a process. If none has, it's 4 if a warning that's marked as leaving doubt was printed, and 0 if none was.
 - Each warning that the replay, or the check of spellings or of epochs, gives is printed. Only a reboot that's replayed later settles one, and it settles just those that are marked as waiting for a reboot.
 

@@ -5,7 +5,7 @@
 import time
 import zone { LocalTime, Zone }
 import ./events { Event }
-import ./input { Mistake, read_version }
+import ./input { BadLine, Mistake, Place, read_version }
 import ./version { Version }
 
 // dpkg begins each line with a date and a time of day, and gives no zone.
@@ -28,19 +28,25 @@ pub fn moment_of(local: LocalTime, log_zone: Zone?) -> Moment {
   moment
 }
 
-// A package's files are swapped at some point while it's half-installed, so the older version
-// counts for all of that time. `arriving` has the new one, if it's the older or the only one.
-pub type Reader { arriving: Map<Text, Frozen<Version>> = Map() }
+// Reads one file.
+pub type Reader {
+  // A package's files are swapped at some point while it's half-installed, so the older version
+  // counts for all of that time. This has the new one, if it's the older or the only one.
+  arriving: Map<Text, Frozen<Version>> = Map(),
+  first_job: Place? = none,
+  has_status: Bool = false,
+}
 
 pub fn Reader.new() -> Reader { Reader {} }
 
 // Takes the words after the time, and returns none if they don't say what's on disk.
-pub fn Reader.event_of(edit self, words: [Str]) -> Event? {
+pub fn Reader.event_of(edit self, place: Place, words: [Str]) -> Event? {
   match words {
     ["status", state, library, version] => return @status_event(state, library, version)
-    ["install", library, _, to] => @note_job(library, none, Version.parse(to))
-    ["upgrade", library, from, to] => @note_job(library, Version.parse(from), Version.parse(to))
-    ["disappear" | "remove" | "purge", library, _, _] => @note_job(library, none, none)
+    ["install", library, _, to] => @note_job(place, library, none, Version.parse(to))
+    ["upgrade", library, from, to] =>
+      @note_job(place, library, Version.parse(from), Version.parse(to))
+    ["disappear" | "remove" | "purge", library, _, _] => @note_job(place, library, none, none)
     ["configure" | "trigproc", _, _, _] | ["startup" | "conffile", _, _, ..] => {}
     else => fail Mistake { reason: "this isn't a line that dpkg writes" }
   }
@@ -48,7 +54,18 @@ pub fn Reader.event_of(edit self, words: [Str]) -> Event? {
   none
 }
 
-fn Reader.note_job(edit self, library: Str, from: Version?, to: Version?) {
+// A log that's been filtered down to its jobs adds no records, so it would hide a rollback.
+pub fn Reader.finish(self) {
+  if @first_job is some(place) and not @has_status {
+    fail BadLine {
+      place,
+      reason: "the file has this line of dpkg's but no status line, so give dpkg's whole log",
+    }
+  }
+}
+
+fn Reader.note_job(edit self, place: Place, library: Str, from: Version?, to: Version?) {
+  if @first_job is none { @first_job = place }
   if to is some(new) and (from.map(version => new.is_before(version)) else true) {
     @arriving[library] = Frozen.of(new)
   } else {
@@ -58,7 +75,8 @@ fn Reader.note_job(edit self, library: Str, from: Version?, to: Version?) {
 
 // The new files are in place once they're unpacked, which is before the package's script restarts
 // its services.
-fn Reader.status_event(self, state: Str, library: Str, version: Str) -> Event? {
+fn Reader.status_event(edit self, state: Str, library: Str, version: Str) -> Event? {
+  @has_status = true
   match state {
     "unpacked" | "half-configured" | "triggers-awaited" | "triggers-pending" | "installed" =>
       :install(library, Frozen.of(read_version(version)))

@@ -42,7 +42,8 @@ test "triggers count as installed, and lines that don't say what's on disk add n
   }
 
   for action in ["install", "trigproc", "disappear", "purge"] {
-    expect read_in_berlin("{when} {action} ssl 2 <none>").is_empty()
+    expect read_in_berlin("{when} {action} ssl 2 <none>\n{when} status installed ssl 2")
+      == [(hour(1), install_ssl("2"))]
   }
 
   expect read_in_berlin("1970-01-01T02:00:00+01:00 status half-installed ssl 2").is_empty()

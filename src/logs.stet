@@ -17,16 +17,17 @@ pub fn read_package_log(source: Source, dpkg_zone: Zone? = none) -> PackageLog {
   source.each_line((place, words) => {
     if dpkg.local_time(words) is some(local) {
       note_epochs(words[2..], edit with_epoch)
-      event = dpkg_reader.event_of(words[2..]) else return
+      event = dpkg_reader.event_of(place, words[2..]) else return
       records.push(Record { at: dpkg.moment_of(local, dpkg_zone), event, place })
     } else {
       at = read_time(words[0])
       note_epochs(words[1..], edit with_epoch)
-      event = package_event(words[1..], edit dpkg_reader) else return
+      event = package_event(place, words[1..], edit dpkg_reader) else return
       records.push(Record { at, event, place })
     }
   })
 
+  dpkg_reader.finish()
   PackageLog { records, with_epoch }
 }
 
@@ -40,12 +41,12 @@ pub fn read_process_log(source: Source, programs: Programs) -> List<Record> {
   records
 }
 
-fn package_event(words: [Str], edit dpkg_reader: dpkg.Reader) -> Event? {
+fn package_event(place: Place, words: [Str], edit dpkg_reader: dpkg.Reader) -> Event? {
   match words {
     ["install" | "upgrade" | "rollback", library, version] =>
       :install(library, Frozen.of(read_version(version)))
     ["remove", library] => :remove(library)
-    ["status", ..] => dpkg_reader.event_of(words)
+    ["status", ..] => dpkg_reader.event_of(place, words)
     else => fail Mistake {
       reason: "expected install, upgrade or rollback LIBRARY VERSION, or remove LIBRARY",
     }

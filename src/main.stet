@@ -5,6 +5,7 @@ import system
 import time
 import tzdata
 import ./audit { Audit }
+import ./dpkg
 import ./input { BadLine, Source }
 import ./lists
 import ./logs
@@ -52,7 +53,9 @@ fn read_source(file: cli.File) -> Source {
 
 fn replay_files(options: Options) -> Findings {
   // A file or a line that's refused is never passed over.
-  claim if succeeds { io.read never failed and Source.each_line never failed }
+  claim if succeeds {
+    io.read never failed and Source.each_line never failed and dpkg.Reader.finish never failed
+  }
 
   // The replay covers every advisory that was read, as of the time that was asked for.
   claim if succeeds {
@@ -76,6 +79,7 @@ fn replay_files(options: Options) -> Findings {
   claim if fails {
     io.read failed _
       or Source.each_line failed _
+      or dpkg.Reader.finish failed _
       or Replay.new failed _
       or (any lists.read_advisories(_) returned advisories { advisories.is_empty() })
       or (logs.read_process_log called
