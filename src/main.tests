@@ -524,3 +524,12 @@ test "a dpkg.log that's filtered to its upgrade lines is refused, even beside a 
     }
   })
 }
+
+test "an advisory that's cut short gives 4" with scenarios {
+  with_example(() => {
+    run = Inputs { advisories: "ADV-1 2026-03-02T09:00:00Z ssl 3.0", processes: early_start }.run()
+    expect run.exit_code == 4 and run.stdout.contains("  Fixed in               3.0\n")
+    expect run.stderr
+      == "holdouts: warning: advisories:1: the last line has no line end, so the file may be cut short\n"
+  })
+}
