@@ -533,3 +533,37 @@ test "an advisory that's cut short gives 4" with scenarios {
       == "holdouts: warning: advisories:1: the last line has no line end, so the file may be cut short\n"
   })
 }
+
+test "a file that's cut within a record is read as if the line had ended, but never gives 0"
+    with scenarios {
+  machine = Inputs {}
+  (name, contents) = each(
+    ("advisories", machine.advisories),
+    ("programs", machine.programs),
+    ("packages", machine.packages),
+    ("processes", machine.processes),
+  )
+  whole = "\u{feff}# note\n\n" + contents.replace("\n", " # x\r\n  ")
+  with_example(() => {
+    expect machine.run().exit_code == 0
+    for size in "\u{feff}".size..=whole.size {
+      write_file(name, "{whole[..size]}\n")
+      ended = run_command(inputs)
+      write_file(name, whole[..size])
+      cut = run_command(inputs)
+
+      lines = whole[..size].split('\n').list()
+      is_in_record =
+        lines[lines.size - 1].cut('#').0.bytes.any(byte => byte.is_letter() or byte.is_digit())
+      if is_in_record and ended.exit_code != 2 {
+        expect cut.stdout == ended.stdout
+        expect cut.exit_code == if ended.exit_code == 0 { 4 } else { ended.exit_code }
+        expect cut.stderr.lines()
+            .count(line => line.contains(" {name}:{lines.size}: ") and line.contains("cut"))
+          == 1
+      } else {
+        expect cut == ended
+      }
+    }
+  })
+}
