@@ -1,7 +1,6 @@
 # Notes
 
 ## Open questions about the spec
-- **Should a last line with no line end be refused?** It's accepted, since files written by hand often end so. But an advisory that's cut short from `3.0.14-1` to `3.0` then counts as fixed, with no warning.
 
 ## Rules that must always hold
 1. Installing, rolling back or removing a library never changes the copy that a running process holds.

@@ -51,6 +51,8 @@ Doubts about the inputs, such as a missing record or a misspelled library, are w
 ## Inputs
 Each file is lines of words, and a word that begins with `#` starts a comment. A TIME is RFC 3339, such as `2026-03-02T09:00:00Z` or `2026-03-02T10:00:00+01:00`. A library goes by its package's name, spelled the same in every file. To read a log that's in several files, repeat its option, oldest first.
 
+End every line, including the last. A last line with no line end is still read, but unless it's blank or only a comment, it gets a warning that the file may be cut short. A file that's cut at a line end, or in a blank line or one that's only a comment, can't be told from a whole one.
+
 | Option | Line | Meaning |
 |-|-|-|
 | `--advisories` | `NAME TIME LIBRARY VERSION` | Published at TIME. Every version before VERSION is old. |
@@ -95,7 +97,7 @@ These are proved for any records and advisories, once they've been read. They ta
 **The exit code,** once the options are accepted
 - It's 2, with no report, if a file can't be read, a line is refused or there are no advisories. The only other causes of a 2 are a dpkg.log that's refused for having no `status` line, process logs with no records, and a fork or a reload by a process that isn't running.
 - Otherwise it's 3 if writing the report fails, and 1 if any advisory has an old copy left, on disk or in a process. If none has, it's 4 if a warning that's marked as leaving doubt was printed, and 0 if none was.
-- Each warning that the replay, or the check of spellings or of epochs, gives is printed. Only a reboot that's replayed later settles one, and it settles just those that are marked as waiting for a reboot.
+- Each warning that's found is printed along with the report. Only a reboot that's replayed later settles one, and it settles just those that are marked as waiting for a reboot.
 
 The proofs stop here, and the rest is only tested:
 - **Reading:** turning lines into records, deciding which lines and logs to refuse, and handing each file's records to the merge. Rule 7 of NOTES.md rests on these tests.

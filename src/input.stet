@@ -2,6 +2,7 @@
 import time
 import unicode
 import ./version { Version }
+import ./warning { Warning }
 
 pub data Source { name: Text, contents: List<u8> }
 pub data Place { file: Frozen<Text>, line: Int }
@@ -17,7 +18,7 @@ pub data BadLine { place: Place, reason: Text }
 pub fn Source.each_line(self, handle: fn(Place, [Str]) fails Mistake) {
   file = Frozen.of(@name)
   var number = 0
-  for line in (@contents.strip_prefix("\u{feff}") else @contents).split('\n') {
+  for line in @body().split('\n') {
     number += 1
     place = Place { file, line: number }
     trimmed = line.trim()
@@ -27,10 +28,28 @@ pub fn Source.each_line(self, handle: fn(Place, [Str]) fails Mistake) {
       fail BadLine { place, reason: "lines must end in LF or CR LF, not CR" }
     }
 
-    if trimmed.is_empty() or trimmed.starts_with("#") { continue }
+    if is_blank_or_comment(trimmed) { continue }
     handle(place, words_of(trimmed)) catch e { fail BadLine { place, reason: e.reason } }
   }
 }
+
+// What's left of a line that was cut may still read as a good one, as 3.0 does of 3.0.14-1.
+pub fn Source.cut_warning(self) -> Warning? {
+  claim if result is some(warning) { warning.doubt == :lasting }
+
+  body = @body()
+  unended = body.cut_last('\n').1 else body
+  if is_blank_or_comment(unended.trim()) { return none }
+  place = Place { file: Frozen.of(@name), line: body.count(byte => byte == '\n') + 1 }
+  Warning {
+    text: "{place}: the last line has no line end, so the file may be cut short",
+    doubt: :lasting,
+  }
+}
+
+fn Source.body(self) -> [u8] { @contents.strip_prefix("\u{feff}") else @contents }
+
+fn is_blank_or_comment(trimmed: [u8]) -> Bool { trimmed.is_empty() or trimmed.starts_with("#") }
 
 fn words_of(line: [u8]) -> List<Str> {
   text = line.utf8() else fail Mistake { reason: "the line isn't UTF-8" }

@@ -47,8 +47,16 @@ spec fn is_among(warnings: [Warning], findings: Findings) -> Bool {
   every warning in warnings { findings.warnings.has(warning) }
 }
 
-fn read_source(file: cli.File) -> Source {
-  Source { name: file.text(), contents: io.read(file.path()) }
+spec fn has_every_cut(warnings: [Warning]) -> Bool {
+  every Source.cut_warning(_) returned found {
+    if found is some(warning) { warnings.has(warning) }
+  }
+}
+
+fn read_source(file: cli.File, edit warnings: List<Warning>) -> Source {
+  source = Source { name: file.text(), contents: io.read(file.path()) }
+  if source.cut_warning() is some(warning) { warnings.push(warning) }
+  source
 }
 
 fn replay_files(options: Options) -> Findings {
@@ -71,8 +79,9 @@ fn replay_files(options: Options) -> Findings {
   // No warning is dropped on the way out.
   claim if succeeds {
     every Replay.new(_, _, _, _) returned replay { is_among(replay.warnings, result) }
-      and every lists.spelling_warnings(_, _, _) returned warnings { is_among(warnings, result) }
-      and every lists.epoch_warnings(_, _) returned warnings { is_among(warnings, result) }
+      and has_every_cut(result.warnings)
+      and every lists.spelling_warnings(_, _, _) returned found { is_among(found, result) }
+      and every lists.epoch_warnings(_, _) returned found { is_among(found, result) }
   }
 
   // Good input isn't refused: a file or a line is at fault, or else an input is empty.
@@ -86,23 +95,27 @@ fn replay_files(options: Options) -> Findings {
         and every logs.read_process_log(_, _) returned records { records.is_empty() })
   }
 
-  advisories = lists.read_advisories(read_source(options.advisories))
-  programs = lists.read_programs(read_source(options.programs))
+  var warnings = List<Warning>()
+  advisories = lists.read_advisories(read_source(options.advisories, edit warnings))
+  programs = lists.read_programs(read_source(options.programs, edit warnings))
   dpkg_zone = options.zone.map(name => tzdata.load(name) else panic("a ZoneName names a zone"))
   var packages = List<logs.Record>(), with_epoch = Set<Text>()
   for file in options.packages {
-    log = logs.read_package_log(read_source(file), dpkg_zone)
+    invariant has_every_cut(warnings)
+
+    log = logs.read_package_log(read_source(file, edit warnings), dpkg_zone)
     with_epoch.add_all(log.with_epoch)
     packages.append(take log.records)
   }
 
   var processes = List<logs.Record>()
   for file in options.processes {
+    invariant has_every_cut(warnings)
     invariant if processes.is_empty() {
       every logs.read_process_log(_, _) returned records { records.is_empty() }
     }
 
-    processes.append(logs.read_process_log(read_source(file), programs))
+    processes.append(logs.read_process_log(read_source(file, edit warnings), programs))
   }
 
   if advisories.is_empty() { fail EmptyInput.advisories }
@@ -110,7 +123,7 @@ fn replay_files(options: Options) -> Findings {
 
   logged = Set<Text>.of(packages.filter_map(record => record.event.library()))
   replay = Replay(advisories, packages, processes, options.at)
-  warnings = lists.spelling_warnings(advisories, programs, logged)
+  warnings += lists.spelling_warnings(advisories, programs, logged)
     + lists.epoch_warnings(advisories, with_epoch)
     + replay.warnings
   Findings { audit: replay.audit, warnings }

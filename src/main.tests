@@ -95,6 +95,7 @@ test "a service that dpkg restarts while it configures the package gets the fix"
         2026-03-08 01:00:00 upgrade libxml2 2.9.14-2 2.9.14-3
         2026-03-08 01:00:00 status unpacked libxml2 2.9.14-3
         2026-03-08 01:00:05 status installed libxml2 2.9.14-3
+
         """,
     )
     write_file("more", "2026-03-08T00:00:0{each(2, 5)}Z start 7 indexer\n")
@@ -116,6 +117,7 @@ test "a service that starts while dpkg is replacing the fix with an old copy is 
         2026-03-08 02:00:00 status half-installed libxml2 2.9.14-3
         2026-03-08 02:00:09 status unpacked libxml2 2.9.14-2
         2026-03-08 03:00:00 status installed libxml2 2.9.14-3
+
         """,
     )
     write_file("more", "2026-03-08T02:00:05Z start 7 indexer\n")
@@ -328,7 +330,7 @@ test "no slip of a key in a program's library changes the report unannounced" (s
     rng.choice(["", " ", ",", ";", "\"", "L", "3", "é", ":amd64"]) else panic("there's a choice")
   library = "{library[..at]}{typed}{library[min(at + rng.below(2), library.size)..]}"
   with_example(() => {
-    write_file("programs", lines.map(line => line.join(" ")).join("\n"))
+    write_file("programs", lines.map(line => line.join(" ") + "\n").join(""))
     run = run_command(inputs)
     expect run.stdout == example_report.utf8_lossy() or run.stderr != ""
   })
