@@ -101,8 +101,6 @@ fn replay_files(options: Options) -> Findings {
   dpkg_zone = options.zone.map(name => tzdata.load(name) else panic("a ZoneName names a zone"))
   var packages = List<logs.Record>(), with_epoch = Set<Text>()
   for file in options.packages {
-    invariant has_every_cut(warnings)
-
     log = logs.read_package_log(read_source(file, edit warnings), dpkg_zone)
     with_epoch.add_all(log.with_epoch)
     packages.append(take log.records)
@@ -134,11 +132,7 @@ fn warning_line(warning: Warning) -> Text { "holdouts: warning: {warning.text}" 
 fn print_warnings(warnings: [Warning]) uses Stderr {
   claim every warning in warnings { io.print_error(warning_line(warning)) called }
 
-  for index, warning in warnings {
-    invariant every done in warnings[..index] { io.print_error(warning_line(done)) called }
-
-    io.print_error(warning_line(warning))
-  }
+  for warning in warnings { io.print_error(warning_line(warning)) }
 }
 
 fn report_error(exit_code: u8, message: Str) -> u8 {
