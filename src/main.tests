@@ -391,6 +391,14 @@ test "process logs that begin after the fix give 4, though they have a reboot af
   })
 }
 
+test "process logs that begin after the report's time give 4" with scenarios {
+  with_example(() => {
+    run = Inputs { processes: "2026-03-06T00:00:00Z reboot\n" }.run("--at 2026-03-05T00:00:00Z")
+    expect run.exit_code == 4 and run.stderr.contains("begin after the report's time")
+    expect run.stdout == fixed_on_install("2026-03-05T00:00:00Z")
+  })
+}
+
 test "warnings that a reboot has settled are printed, and give 0" with scenarios {
   with_example(() => {
     late = """

@@ -23,3 +23,10 @@ test "$(grep -c '2026-01-04T00:00:00Z  1$' out)" = 100000
 
 "$PROGRAM" "$@" > out
 grep -q 'server   6d                  fixed at 2026-01-09T00:00:00Z' out
+
+# Each of 100,000 reboots settles one warning, and has to do so without visiting the earlier ones.
+awk 'BEGIN {
+  for (boot = 0; boot < 100000; boot++) print "2026-01-10T00:00:00Z exit 1\n2026-01-10T00:00:00Z reboot"
+}' > reboots
+"$PROGRAM" "$@" --processes reboots > out 2> err
+test "$(grep -c 'process 1 exits' err)" = 100000
