@@ -1,6 +1,7 @@
 # Notes
 
 ## Open questions about the spec
+- **Should late process logs leave doubt when the fix is the library's first package record?** A first record only says what was already there, so there's no warning that the process logs begin after it, and the warning about an unknown version leaves no doubt. The exit code can then be 0, though a process from before both logs may hold the old copy. To warn would also give 4 to a machine that always had the fix, if its process logs begin after that record and have no reboot.
 
 ## Rules that must always hold
 1. Installing, rolling back or removing a library never changes the copy that a running process holds.
@@ -32,7 +33,7 @@
 - Process records with the same time keep their order. Records that are out of order are sorted, with a warning.
 - If a package changes and a process starts at the same time, the change comes first. A process that loads a library in the second that it changes gets a warning, whichever is logged first.
 - Process logs that begin after the report's time get a warning. So does each advisory whose fix replaced a known old copy before they begin.
-- A reboot settles a warning if it's replayed after that warning's record, so of two with the same time, the order in the logs decides. It never settles records that are out of order.
+- A reboot settles a warning if it's replayed after that warning's record, so of two with the same time, the order in the logs decides. It never settles the warning that records are out of order.
 - A run that's refused prints its reason, and no warnings.
 - Lines after `--at` still have to be understood, but aren't replayed.
 - A fork or a reload by a process that isn't running is refused, and so are process logs with no records and a list with no advisories.

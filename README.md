@@ -95,15 +95,16 @@ These are proved for any records and advisories, once they've been read. They ta
 - A service's wait is all the time in which the copy on disk wasn't old and one of its own processes held an old one. It lies between zero and its advisory's wait for a restart.
 
 **The exit code,** once the options are accepted
-- It's 2, with no report, if a file can't be read, a line is refused or there are no advisories. The only other causes of a 2 are a dpkg.log that's refused for having no `status` line, process logs with no records, and a fork or a reload by a process that isn't running.
+- It's 2, with no report, if a file can't be read, a line or a dpkg.log is refused, or there are no advisories. The only other causes of a 2 are process logs with no records, and a fork or a reload by a process that isn't running.
 - Otherwise it's 3 if writing the report fails, and 1 if any advisory has an old copy left, on disk or in a process. If none has, it's 4 if a warning that's marked as leaving doubt was printed, and 0 if none was.
-- Each warning that's found is printed along with the report. Only a reboot that's replayed later settles one, and it settles just those that are marked as waiting for a reboot.
+- The warnings that the replay ends with are all printed, and so are those found about spellings, epochs and cut files. Those three kinds always leave doubt.
+- Replaying a reboot settles just the earlier warnings that are marked as waiting for one, and replaying any other record settles none. If no reboot is replayed, no warning is settled.
 
 The proofs stop here, and the rest is only tested:
-- **Reading:** turning lines into records, deciding which lines and logs to refuse, and handing each file's records to the merge. Rule 7 of NOTES.md rests on these tests.
+- **Reading:** turning lines into records, deciding which lines and logs to refuse, and handing each file's records to the merge. Rule 7 of NOTES.md rests on these tests, and so does noticing that a dpkg.log has no `status` line.
 - **The order of versions.** The proofs use the program's own order. That it's Debian's is only tested.
 - **Printing:** writing out times, waits and counts, the other cells of the rows, each advisory's heading, and putting the rows together into the report. Also `--copies`.
-- **The warnings:** when each is given, what it says, how it's marked, and that it leaves the report alone.
+- **The warnings:** when each is given, what it says, how the replay marks it, and that it leaves the report alone.
 - **That the command finishes.** The proofs are about runs that don't crash. Indexes and counts are checked at run time, and so is that the replay's clock never goes backward.
 
 The tests compare the whole report and the exit code with a slow model. Its made-up logs cover two libraries, are unsorted, split over files and full of ties, and are run with and without `--at`. It also makes up patched machines, where doubt alone decides between 0 and 4.
