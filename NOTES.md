@@ -1,7 +1,7 @@
 # Notes
 
 ## Open questions about the spec
-- **Should late process logs leave doubt when the fix is the library's first package record?** A first record only says what was already there, so there's no warning that the process logs begin after it, and the warning about an unknown version leaves no doubt. The exit code can then be 0, though a process from before both logs may hold the old copy. To warn would also give 4 to a machine that always had the fix, if its process logs begin after that record and have no reboot.
+None.
 
 ## Rules that must always hold
 1. Installing, rolling back or removing a library never changes the copy that a running process holds.
@@ -14,6 +14,9 @@
 8. The exit code is 0 only if every advisory is fixed and no warning leaves doubt.
 9. It's 4 only if every advisory reads as fixed and a warning that leaves doubt was printed.
 10. A warning never changes the report on standard output.
+11. Doing the plan's steps in order leaves every advisory fixed, and no restart loads an old copy. An installation puts the named version on disk. A restart ends the listed processes and loads the service's libraries afresh.
+12. No step of the plan is needless, and it's empty exactly when every advisory reads as fixed.
+13. A deadline that's accepted changes neither the ordinary report nor the exit code, and `--plan` changes no warning, refusal or exit code.
 
 ## Other rules
 - One run covers one machine, with the formats and the order of versions that README.md gives. It's meant for hundreds of advisories, and not a distribution's whole list.
@@ -33,6 +36,7 @@
 - Process records with the same time keep their order. Records that are out of order are sorted, with a warning.
 - If a package changes and a process starts at the same time, the change comes first. A process that loads a library in the second that it changes gets a warning, whichever is logged first.
 - Process logs that begin after the report's time get a warning. So does each advisory whose fix replaced a known old copy before they begin.
+- A library's first package record only says what was already there. So if that record is the fix, process logs that begin after it get no warning and leave no doubt.
 - A reboot settles a warning if it's replayed after that warning's record, so of two with the same time, the order in the logs decides. It never settles the warning that records are out of order.
 - A run that's refused prints its reason, and no warnings.
 - Lines after `--at` still have to be understood, but aren't replayed.
@@ -40,5 +44,9 @@
 - An exit by a process that isn't running only gets a warning. So does a fork that reuses a running process's id, which ends that process.
 - In a dpkg.log, a version is on disk from when it's unpacked. A rollback or a first installation counts earlier, from when it's half-installed, since a program may load it from then on. A local time that a clock change repeats or skips is refused, until it's rewritten with an offset.
 - A name with a control character or an invisible one, such as a no-break space, is refused. So is a carriage return inside a line, even in a comment.
-- Every time, including `--at`, has to be in the years 0 to 9999, in UTC.
+- Every time, including `--at` and a due time, has to be in the years 0 to 9999, in UTC.
+- A deadline may be 0 or have leading zeros, and its unit is in lower case. Only a comment may follow it.
+- If an installation's highest fix is spelled in several ways, as `2.10` and `2.10-0`, the plan spells it as the first of those lines does.
+- The plan's lists of names have each once. They and its tied steps are sorted byte by byte, as the report's services are, so `ADV-10` comes before `ADV-9`.
+- The counts in the plan's heading have commas, as the report's do. The steps' numbers have none.
 - Waits are measured in microseconds, and printed in whole seconds, rounded down.

@@ -67,7 +67,7 @@ End every line, including the last. A last line with no line end is still read, 
 
 Versions are ordered as Debian orders them, so `1.0~rc1` < `1.0` < `1.0-1` < `1.0a` < `1.10` < `1:0.1`. If a package's versions have an epoch, such as that `1:`, its advisory needs it too, or every copy counts as fixed. So a fix with no epoch gets a warning if the package logs give its library one above 0. If you mean epoch 0, write it, as in `0:1.2.13-1`.
 
-Begin the package log with a line for each library that was already there, and a `remove` for any advisory's library that wasn't. Otherwise its version is unknown and counts as old. Begin the process log before the fixes were installed: at a reboot, or with a `start` for each process that was already running, at the time that it loaded its libraries. A process that the logs never mention can't be reported.
+Begin the package log with a line for each library that was already there, and a `remove` for any advisory's library that wasn't. Otherwise its version is unknown and counts as old. Begin the process log before the fixes were installed: at a reboot, or with a `start` for each process that was already running, at the time that it loaded its libraries. A process that the logs never mention can't be reported. If the fix is a library's first package record, no warning says that the process logs begin after it. The exit code can then be 0, though a process from before both logs may hold the old copy.
 
 If a package is renamed, as `libssl3` was to `libssl3t64`, give the new name in the advisories and the programs too. Under the old name it's just removed, and a process that then loads it holds no copy, with a warning.
 
