@@ -55,7 +55,7 @@ End every line, including the last. A last line with no line end is still read, 
 
 | Option | Line | Meaning |
 |-|-|-|
-| `--advisories` | `NAME TIME LIBRARY VERSION` | Published at TIME. Every version before VERSION is old. |
+| `--advisories` | `NAME TIME LIBRARY VERSION [DEADLINE]` | Published at TIME. Every version before VERSION is old. The line is due DEADLINE after TIME. |
 | `--programs` | `PROGRAM [LIBRARY...]` | All that it loads as it starts, directly or not. Every program in the logs needs a line. |
 | `--packages` | `TIME install LIBRARY VERSION` | This version is now on disk. `upgrade` and `rollback` mean the same. |
 | | `TIME remove LIBRARY` | No version is on disk. |
@@ -64,6 +64,8 @@ End every line, including the last. A last line with no line end is still read, 
 | | `TIME reload PID [LIBRARY...]` | It loads the named libraries from disk again, and keeps the rest. |
 | | `TIME exit PID` | It ends, and its children carry on. |
 | | `TIME reboot` | Every process ends. |
+
+A DEADLINE is digits and then `d` (24 hours) or `h`, as in `7d`. Any other fifth word is refused, and so is a due time past the year 9999. Deadlines change neither the ordinary report nor the exit code.
 
 Versions are ordered as Debian orders them, so `1.0~rc1` < `1.0` < `1.0-1` < `1.0a` < `1.10` < `1:0.1`. If a package's versions have an epoch, such as that `1:`, its advisory needs it too, or every copy counts as fixed. So a fix with no epoch gets a warning if the package logs give its library one above 0. If you mean epoch 0, write it, as in `0:1.2.13-1`.
 

@@ -1,7 +1,13 @@
 import ./machine { LibraryCopy, Machine }
 import ./version { Version }
 
-pub data Advisory { name: Text, published: Moment, library: Text, fixed_in: Version }
+pub data Advisory {
+  name: Text,
+  published: Moment,
+  library: Text,
+  fixed_in: Version,
+  due: Moment? = none,
+}
 
 pub fn Advisory.is_old(self, library_copy: LibraryCopy) -> Bool {
   // A copy is only trusted if its version is known, and is the fix or a later one.

@@ -22,7 +22,7 @@ fn advisory_refusal(contents: [u8]) -> Text? { refusal(() => read_advisories(sou
 
 test "a bad line is refused, with its place" {
   expect advisory_refusal("\n# note\nA ssl 2")
-    == "in:3: expected NAME PUBLISHED LIBRARY FIXED_VERSION"
+    == "in:3: expected NAME PUBLISHED LIBRARY FIXED_VERSION [DEADLINE]"
   expect advisory_refusal("A today ssl 2")
     == "in:1: 'today' isn't a time such as 2026-03-02T09:00:00Z"
   expect advisory_refusal("A 2026-01-01T00:00:00Z ssl v2")
@@ -31,6 +31,46 @@ test "a bad line is refused, with its place" {
     == "in:2: A already has a line for ssl"
   expect advisory_refusal([0xff]) == "in:1: the line isn't UTF-8"
   expect advisory_refusal("A\u{1b}[2J") == "in:1: the line has a control character"
+}
+
+fn due_of(rest: Str) -> Moment? { read_advisories(source_of("A {rest}\n"))[0].due }
+
+test "a deadline is in days or hours, and runs from publication" {
+  (deadline, hours) = each(
+    ("7d", 168),
+    ("48h", 48),
+    ("0h", 0),
+    ("0d", 0),
+    ("{"0".repeat(30)}10h", 10),
+    ("2d # urgent", 48),
+  )
+  expect due_of("1970-01-01T03:00:00+01:00 ssl 2 {deadline}") == hour(2 + hours)
+  expect due_of("1970-01-01T03:00:00+01:00 ssl 2 #{deadline}") is none
+}
+
+test "any other fifth word is refused, and so is a sixth" {
+  word =
+    each("7", "d", "h", "7D", "7m", "-1d", "+1d", "1.5d", "1d2h", "7hd", "7dh", "1_0h", "٧d", "é")
+  expect advisory_refusal("\nA 2026-01-01T00:00:00Z ssl 2 {word}{each("", " d")}")
+    == "in:2: '{word}' isn't a deadline such as 7d or 48h"
+  expect advisory_refusal("A 2026-01-01T00:00:00Z ssl 2 1d {word}")
+    == "in:1: expected nothing after the deadline"
+}
+
+test "a due time may be the last moment of the year 9999 in UTC, and no later" {
+  last = time.parse("9999-12-31T23:59:59.999999Z")
+  expect due_of("9999-12-31T23:59:59.999999+01:00 ssl 2 1h") == last
+  expect due_of("0000-01-01T23:59:59.999999Z ssl 2 3652424d") == last
+
+  (published, deadline) = each(
+    ("9999-12-31T23:00:00Z", "1h"),
+    ("9999-12-31T22:00:00-01:00", "1h"),
+    ("0000-01-01T00:00:00Z", "3652425d"),
+    ("2026-01-01T00:00:00Z", "{Int.max_value()}d"),
+    ("2026-01-01T00:00:00Z", "18446744073709551617h"),
+  )
+  expect advisory_refusal("A {published} ssl 2 {deadline}")
+    == "in:1: the deadline {deadline} ends after the year 9999"
 }
 
 test "a line that follows a bare carriage return isn't lost in a comment or the line before" {

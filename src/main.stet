@@ -18,7 +18,7 @@ import ./warning { Warning }
 // 2 for bad input, 3 if the report couldn't be written,
 // and 4 if every advisory reads as fixed but a warning leaves doubt.
 data Options {
-  advisories: cli.File,  // lines of NAME PUBLISHED LIBRARY FIXED_VERSION
+  advisories: cli.File,  // lines of NAME PUBLISHED LIBRARY FIXED_VERSION [DEADLINE, as 7d or 48h]
   programs: cli.File,    // lines of PROGRAM LIBRARY...
   packages: Logs,        // a package log; repeat for several, oldest first
   processes: Logs,       // a process log; repeat for several, oldest first

@@ -577,3 +577,14 @@ test "a file that's cut within a record is read as if the line had ended, but ne
     }
   })
 }
+
+test "a deadline that was missed changes neither the report nor the exit code" with scenarios {
+  with_example(() => {
+    run = Inputs {
+      advisories: "ADV-1 2026-03-02T09:00:00Z ssl 3.0.14-1 1h\n",
+      processes: "2026-03-01T01:00:00Z reboot\n2026-03-03T07:00:00Z start 400 nginx web\n",
+    }.run()
+
+    expect run == CommandResult { exit_code: 0, stdout: fixed_on_install("2026-03-03T07:00:00Z") }
+  })
+}
