@@ -35,6 +35,29 @@ That prints [example/report.txt](example/report.txt), which includes:
 
 The report is as of the last record, or of `--at TIME`, which may be earlier or later. `--copies` adds every copy that each process held at that time.
 
+## The plan
+`--plan` prints what to install and restart, in order, in place of the report and as of the same time. For the example, that's:
+
+    Plan as of 2026-03-07T18:00:00Z: 2 steps, 1 late
+
+    1. Restart web
+      Due         2026-03-05T09:00:00Z, late by 2d 9h
+      Advisories  ADV-102
+      Processes   400 1250
+
+    2. Install libxml2 2.9.14-3 or later
+      Due         2026-03-13T15:00:00Z
+      Advisories  ADV-103
+      On disk     2.9.14-2
+
+- There's an **installation** for each library whose copy on disk is old. It's for the advisories' lines that find that copy old, and asks for the highest of their fixes.
+- There's a **restart** for each service that has a holdout, and it's for the lines that have one there. `Processes` lists the holdouts, which all have to end.
+- A service's libraries are all that `--copies` lists for any of its running processes, holdout or not, even as `none`. A restart's `After` lists those that have to be installed first, or it would load an old copy. Its `Missing` lists those that are logged as removed, since the service may not start again. Either line is left out if it's empty.
+- A restart is **due** at the earliest due time of its lines, and an installation at the earliest among its own lines and the restarts that wait for it. With no such time, a step is due `none`. It's late once the report's time is after its due time.
+- The earliest due time comes first, and `none` last. In a tie, installations come before restarts, and then steps go by name.
+
+Every advisory counts, even one that's published after the report's time. An empty plan is just its heading. Warnings, refusals and exit codes are as without `--plan`, and `--copies` still adds its table.
+
 ## Exit codes and warnings
 | Code | Meaning |
 |-|-|

@@ -24,6 +24,7 @@ data Options {
   processes: Logs,       // a process log; repeat for several, oldest first
   zone: ZoneName?,       // the time zone of a dpkg.log, such as UTC or Europe/Berlin
   at: ReportTime?,       // report as of this time, and not the last record's
+  plan: Bool,            // print what to install and restart, in order, in place of the report
   copies: Bool,          // also list every copy that each running process holds
 }
 
@@ -185,7 +186,12 @@ fn main() -> u8 {
 
   print_warnings(findings.warnings)
   io.with_stdout(add => {
-    add(report.advisory_report(findings.audit))
+    if options.plan {
+      add(report.plan_report(findings.audit))
+    } else {
+      add(report.advisory_report(findings.audit))
+    }
+
     if options.copies { add(report.copies_report(findings.audit.machine)) }
   }) catch e {
     return report_error(3, "the report is incomplete: {e}")

@@ -27,6 +27,12 @@ pub fn Step.due(self) -> Moment? {
   }
 }
 
+// Returns none unless the step is late.
+pub fn Step.late_by(self, now: Moment) -> Duration? {
+  due = try @due()
+  if now > due { now - due } else { none }
+}
+
 // The library or the service.
 fn Step.name(self) -> Str {
   match self {

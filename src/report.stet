@@ -4,6 +4,7 @@ import unicode
 import ./audit { Audit }
 import ./events { Event }
 import ./machine { LibraryCopy, Machine }
+import ./plan { Step }
 import ./watch { Phase, ServiceState, Watch }
 
 type Rows = List<List<Text>>
@@ -23,6 +24,19 @@ pub fn advisory_report(audit: Audit) -> Text {
         holdout_rows(watch, audit.machine),
       )
     )
+  }
+
+  report
+}
+
+pub fn plan_report(audit: Audit) -> Text {
+  steps = plan.steps_for(audit.watches.map(watch => watch.advisory), audit.machine)
+  total = steps.size.with_noun("step", "steps")
+  late = steps.count(step => step.late_by(audit.now) is not none)
+  var report = "Plan as of {time_text(audit.now)}: {total}, {late.with_commas()} late\n"
+  for index, step in steps {
+    report.add("\n{index + 1}. {step_text(step)}\n")
+    report.add(indented(step_rows(step, audit)))
   }
 
   report
@@ -98,6 +112,38 @@ fn holdout_rows(watch: Watch, machine: Machine) -> Rows {
     held = copy_text(process.copy_of(watch.advisory.library))
     ["{pid}", process.service(), process.program.name, time_text(process.started), held]
   })
+}
+
+fn step_text(step: Step) -> Text {
+  match step {
+    :install(installation) => "Install {installation.library} {installation.version.text} or later"
+    :restart(restart) => "Restart {restart.service}"
+  }
+}
+
+fn step_rows(step: Step, audit: Audit) -> Rows {
+  rows: Rows = match step {
+    :install(installation) => [
+      ["Due", due_text(step, audit.now)],
+      ["Advisories", installation.advisories.join(" ")],
+      ["On disk", copy_text(audit.machine.disk.copy_of(installation.library))],
+    ]
+    :restart(restart) => [
+      ["Due", due_text(step, audit.now)],
+      ["Advisories", restart.advisories.join(" ")],
+      ["Processes", restart.processes.map(pid => "{pid}").join(" ")],
+      ["After", restart.after.join(" ")],
+      ["Missing", restart.missing.join(" ")],
+    ]
+  }
+
+  rows.filter(row => not row[1].is_empty())
+}
+
+fn due_text(step: Step, now: Moment) -> Text {
+  due = step.due() else return "none"
+  delay = step.late_by(now) else return time_text(due)
+  "{time_text(due)}, late by {duration_text(delay)}"
 }
 
 fn section(take heading: List<Text>, take rows: Rows) -> Text {

@@ -37,6 +37,9 @@ expect_text out 'Wait for a restart     4d'
 expect_exit 1 "$PROGRAM" "$@" --processes processes --at 2026-01-05T00:00:00Z
 expect_text out 'A (ssl): patched but still running'
 
+expect_exit 1 "$PROGRAM" "$@" --processes processes --at 2026-01-05T00:00:00Z --plan
+expect_text out '1. Restart server'
+
 echo '2026-01-08T00:00:00Z exit 7' > doubtful
 expect_exit 4 "$PROGRAM" "$@" --processes processes --processes doubtful
 expect_text out 'A (ssl): fixed'
@@ -48,6 +51,7 @@ expect_text err 'no such file or folder'
 if [ -w /dev/full ]; then
   expect_exit 3 sh -c '"$@" > /dev/full' sh "$PROGRAM" "$@" --processes processes
   expect_text err 'the report is incomplete'
+  expect_exit 3 sh -c '"$@" > /dev/full' sh "$PROGRAM" "$@" --processes processes --plan
   expect_exit 3 sh -c '"$@" > /dev/full' sh "$PROGRAM" "$@" --processes doubtful --processes processes
 
   # A warning that can't be printed still counts, and doesn't cost the report.
@@ -58,3 +62,5 @@ fi
 expect_exit 0 "$PROGRAM" --help
 expect_text out usage
 expect_text out '4 if every advisory reads as fixed'
+expect_text out --plan
+expect_text out DEADLINE
