@@ -1,5 +1,5 @@
 // A slow model of the whole command, for main.tests. It makes up the input files, and works out the
-// report from model.tests, without any of the program's own code.
+// report and the plan from model.tests, without any of the program's own code.
 import random
 import ./model { Few, Flaw, Library, Service, Step, hour_after, missing_process, on_disk, running }
 
@@ -48,6 +48,7 @@ pub fn Case.random(edit rng: random.Rng) -> Case {
     library: pick(edit rng, Library.all),
     fix: few(edit rng),
     published: few(edit rng),
+    deadline: if rng.below(3) == 0 { none } else { rng.below(last_hour) },
   })
 
   var entries = List.filled_by(rng.below(40), _ => random_entry(edit rng))
@@ -117,8 +118,9 @@ pub fn Case.files(self) -> Map<Text, Text> {
   var files = Map<Text, Text>()
   files["programs"] = "server ssl zlib\nshell\n"
   for index, flaw in @flaws {
+    deadline = flaw.deadline.map(hours => " {hours}h") else ""
     files.get_or_insert("advisories", "")
-      .add("A{index} {time_text(flaw.published)} {flaw.library.name} {flaw.fix}\n")
+      .add("A{index} {time_text(flaw.published)} {flaw.library.name} {flaw.fix}{deadline}\n")
   }
 
   for log in LogFile.all {
@@ -314,4 +316,100 @@ fn version_text(version: Int) -> Text {
 
 fn wait_text(hours: Int, is_unfinished: Bool) -> Text {
   "{hours}{if hours == 0 { "s" } else { "h" }}{if is_unfinished { " so far" } else { "" }}"
+}
+
+// Due hours are numbers here, and this stands for none.
+const no_due = 99
+
+// A step of the plan, with the lines that follow its Due.
+data Planned { due: Int, title: Text, details: List<Text> }
+
+// The plan's lines, in the same form as the report's.
+pub fn Case.plan(self) -> List<Text> {
+  (history, _) = @history()
+  now = hour_after(history)
+
+  // These are in the order for a tie.
+  steps = Library.all.filter_map(library => @installation(history, library))
+    + model.services.filter_map(service => @restart(history, service))
+  total = if steps.size == 1 { "1 step" } else { "{steps.size} steps" }
+  late = steps.count(step => step.due < now)
+  var lines: List<Text> = ["Plan as of {time_text(now)}: {total}, {late} late"], number = 0
+  for due in 0..=no_due {
+    for step in steps.filter(step => step.due == due) {
+      number += 1
+      lines.push("{number}. {step.title}")
+      lines.push(
+        if due == no_due {
+          "Due none"
+        } else if due < now {
+          "Due {time_text(due)}, late by {now - due}h"
+        } else {
+          "Due {time_text(due)}"
+        }
+      )
+      lines += step.details
+    }
+  }
+
+  lines
+}
+
+fn Case.installation(self, history: [Step], library: Library) -> Planned? {
+  lines = [0, 1, 2].filter(i => @flaws[i].library == library and @flaws[i].is_on_disk(history))
+  version = try lines.map(i => @flaws[i].fix).max()
+  var due = @due_of(lines)
+  for service in model.services {
+    if @restart(history, service) is some(restart) and is_used(history, service, library) {
+      due = min(due, restart.due)
+    }
+  }
+
+  Planned {
+    due,
+    title: "Install {library.name} {version} or later",
+    details: listing("Advisories", lines.map(i => "A{i}"))
+      + listing("On disk", [version_text(on_disk(history, library))]),
+  }
+}
+
+fn Case.restart(self, history: [Step], service: Str) -> Planned? {
+  lines = [0, 1, 2].filter(i => not @flaws[i].holdouts(history, service).is_empty())
+  if lines.is_empty() { return none }
+  pids = [1, 2, 3].filter(pid => @flaws.any(flaw => flaw.holdouts(history, service).has(pid)))
+  used = Library.all.filter(library => is_used(history, service, library))
+  after = used.filter(library => {
+    @flaws.any(flaw => flaw.library == library and flaw.is_on_disk(history))
+  })
+
+  missing = used.filter(library => on_disk(history, library) == model.no_copy)
+  Planned {
+    due: @due_of(lines),
+    title: "Restart {service}",
+    details: listing("Advisories", lines.map(i => "A{i}"))
+      + listing("Processes", pids.map(pid => "{pid}"))
+      + listing("After", after.map(library => "{library.name}"))
+      + listing("Missing", missing.map(library => "{library.name}")),
+  }
+}
+
+fn Case.due_of(self, lines: [Int]) -> Int {
+  var due = no_due
+  for i in lines {
+    if @flaws[i].deadline is some(hours) { due = min(due, @flaws[i].published + hours) }
+  }
+
+  due
+}
+
+fn is_used(history: [Step], service: Str, library: Library) -> Bool {
+  [1, 2, 3].any(pid => {
+    running(history, pid, library) is some(process)
+      and process.service() == service
+      and process.has_loaded
+  })
+}
+
+fn listing(label: Str, items: [Text]) -> List<Text> {
+  if items.is_empty() { [] } else { ["{label} {items.join(" ")}"] }
 }

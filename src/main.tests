@@ -273,21 +273,31 @@ fn run_case(case: Case) -> CommandResult {
   run_command(case.command())
 }
 
+// The output, in the form that the model gives.
+fn plain_lines(output: Str) -> List<Text> {
+  output.lines().filter(line => not line.is_empty()).map(line => line.words().list().join(" "))
+}
+
 fn expect_as_modeled(edit case: Case) {
+  command = case.command()
   var run = run_case(case)
   while case.remove_refused_entry() is some(place) {
     expect run.exit_code == 2 and run.stdout == ""
     expect run.stderr.starts_with("holdouts: {place}: process ")
+    expect run_command("{command} --plan") == run
     run = run_case(case)
   }
 
-  lines = run.stdout.lines().filter(line => not line.is_empty())
-  expect lines.map(line => line.words().list().join(" ")) == case.report()
+  expect plain_lines(run.stdout) == case.report()
   expect run.exit_code == case.exit_code()
   if run.exit_code == 4 { expect run.stderr.starts_with("holdouts: warning: ") }
+
+  planned = run_command("{command} --plan")
+  expect plain_lines(planned.stdout) == case.plan()
+  expect planned.exit_code == run.exit_code and planned.stderr == run.stderr
 }
 
-test "the whole report and the exit code agree with the slow model" (seed: u64) with scenarios {
+test "the report, the plan and the exit code agree with the slow model" (seed: u64) with scenarios {
   scenarios.run(main, autostart: false, () => {
     var rng = random.new(seed)
     var case = Case.random(edit rng)

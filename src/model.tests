@@ -23,15 +23,16 @@ pub type Step =
   | reload(pid: Few, library: Library?)
   | exit(pid: Few)
 
-// An advisory, which is published at this hour.
-pub data Flaw { library: Library, fix: Few, published: Few }
+// An advisory, which is published at this hour, and due this many hours later.
+pub data Flaw { library: Library, fix: Few, published: Few, deadline: Int? = none }
 
 // Versions are numbers here. An unknown one is below every fix, and no copy at all is above.
 pub const unknown = 0
 pub const no_copy = 99
 
-// A process, with the version that it holds of the library in question.
-pub data Running { version: Int, program: Text, named: Service?, started: Int }
+// A process, with the version that it holds of the library in question, and whether it has tried to
+// load that library.
+pub data Running { version: Int, has_loaded: Bool, program: Text, named: Service?, started: Int }
 
 pub fn Running.service(self) -> Str { @named?.name else @program }
 
@@ -59,15 +60,18 @@ pub fn running(history: [Step], pid: Int, library: Library) -> Running? {
       :reload(who, which) if who == pid and which == library => return Running {
         ..(try running(past, pid, library)),
         version: on_disk(past, library),
+        has_loaded: true,
       }
       :run_server(who, service) if who == pid => return Running {
         version: on_disk(past, library),
+        has_loaded: true,
         program: "server",
         named: service else running(past, pid, library)?.named,
         started: hour_after(past),
       }
       :run_shell(who) if who == pid => return Running {
         version: no_copy,
+        has_loaded: false,
         program: "shell",
         named: running(past, pid, library)?.named,
         started: hour_after(past),
