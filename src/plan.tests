@@ -1,4 +1,6 @@
-import ./events { Event }
+import random
+import ./audit { Audit }
+import ./events { Event, Program }
 import ./samples { hour, install_ssl, start_server, start_shell, version_of }
 
 fn line(name: Str, library: Str, fix: Str, due_hour: Int? = none) -> Advisory {
@@ -101,4 +103,69 @@ test "steps go by due time with none last, then installations first, and then by
   machine = machine_after([start_server(1, "web"), start_server(2, "mail"), start_server(3, "Web")])
   expect steps_for(lines, machine).map(step => "{step.name()}")
     == ["ssl", "zlib", "Web", "mail", "web", "gif", "png", "xml"]
+}
+
+const libraries: List<Text> = ["ssl", "xml", "zlib"]
+const versions: List<Text> = ["1", "2~rc1", "2", "2-0", "10", "1:1"]
+const services: List<Text> = ["mail", "ssl", "web"]
+
+fn pick(edit rng: random.Rng, choices: [Text]) -> Text { choices[rng.below(choices.size)] }
+
+fn start_using(pid: Pid, service: Str, used: [Text]) -> Event {
+  :start(pid, Frozen.of(Program { name: service, libraries: used }), service)
+}
+
+fn random_audit(edit rng: random.Rng) -> Audit {
+  var audit = Audit(List.filled_by(rng.below(5) + 1, index => {
+    due_hour = if rng.below(3) == 0 { none } else { some(rng.below(3)) }
+    line("A{index}", pick(edit rng, libraries), pick(edit rng, versions), due_hour)
+  }))
+
+  for _ in 0..rng.below(20) {
+    library = pick(edit rng, libraries)
+    pid = rng.below(6)
+    audit.apply(match rng.below(8) {
+      0..=2 => :install(library, version_of(pick(edit rng, versions)))
+      3 => :remove(library)
+      4 if audit.machine.processes.has(pid) => :reload(pid, [library])
+      else => start_using(pid, pick(edit rng, services), libraries.filter(_ => rng.below(2) == 0))
+    })
+  }
+
+  audit
+}
+
+// Replays the steps as the events that they'd cause. Returns true if every advisory is then fixed,
+// and no restart loaded an old copy.
+fn is_mended_by(steps: [Step], before: Audit) -> Bool {
+  var audit = copy before
+  for index, step in steps {
+    match step {
+      :install(it) => audit.apply(:install(it.library, Frozen.of(it.version)))
+      :restart(it) => {
+        used = libraries.filter(library => before.machine.processes.any((_, process) => {
+          process.service() == it.service and process.copies.has(library)
+        }))
+
+        for pid in it.processes { audit.apply(:exit(pid)) }
+        new_pid = 100 + index
+        audit.apply(start_using(new_pid, it.service, used))
+        if audit.watches.any(watch => watch.holders.service_of.has(new_pid)) { return false }
+      }
+    }
+  }
+
+  audit.watches.all(watch => watch.phase() == :fixed)
+}
+
+test "doing the steps in order mends the machine, and none can be left out" (seed: u64) {
+  var rng = random.new(seed)
+  for _ in 0..10 {
+    audit = random_audit(edit rng)
+    steps = steps_for(audit.watches.map(watch => watch.advisory), audit.machine)
+    expect is_mended_by(steps, audit)
+    for index in 0..steps.size {
+      expect not is_mended_by(steps[..index] + steps[index + 1..], audit)
+    }
+  }
 }
