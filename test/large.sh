@@ -21,6 +21,11 @@ test "$code" = 1
 grep -q 'server   2d so far           old copy in 100,000 processes' out
 test "$(grep -c '2026-01-04T00:00:00Z  1$' out)" = 100000
 
+code=0
+"$PROGRAM" "$@" --at 2026-01-05T00:00:00Z --plan > out || code=$?
+test "$code" = 1
+test "$(grep '^  Processes' out | wc -w)" = 100001
+
 "$PROGRAM" "$@" > out
 grep -q 'server   6d                  fixed at 2026-01-09T00:00:00Z' out
 
@@ -30,3 +35,15 @@ awk 'BEGIN {
 }' > reboots
 "$PROGRAM" "$@" --processes reboots > out 2> err
 test "$(grep -c 'process 1 exits' err)" = 100000
+
+# Each of 100,000 services gets a restart, which has to be planned without visiting the others.
+echo 'A 2026-01-02T00:00:00Z ssl 3 1d' > advisories
+awk 'BEGIN {
+  for (pid = 1; pid <= 100000; pid++) print "2026-01-04T00:00:00Z start", pid, "server", "s" pid
+}' > processes
+code=0
+"$PROGRAM" "$@" --plan > out || code=$?
+test "$code" = 1
+grep -q ': 100,001 steps, 100,001 late$' out
+grep -q '^1. Install ssl 3 or later$' out
+grep -q '^100001. Restart s99999$' out
