@@ -1,7 +1,10 @@
 // Works out what's left to install and restart, and in what order.
+part plan_claims
+
 import ./advisory { Advisory }
+import ./audit { Audit }
 import ./events { Pid }
-import ./machine { Machine, Process }
+import ./machine { LibraryCopy, Machine, Process }
 import ./version { Version }
 
 // `advisories` has the names of the lines that a step is for.
@@ -29,6 +32,9 @@ pub fn Step.due(self) -> Moment? {
 
 // Returns none unless the step is late.
 pub fn Step.late_by(self, now: Moment) -> Duration? {
+  claim (result is not none) == (@due() is some(due) and due < now)
+  claim if result is some(delay) { @due() == now - delay }
+
   due = try @due()
   if now > due { now - due } else { none }
 }
@@ -41,19 +47,60 @@ fn Step.name(self) -> Str {
   }
 }
 
-pub fn steps_for(advisories: [Advisory], machine: Machine) -> List<Step> {
-  unpatched = advisories.filter(line => line.is_old(machine.disk.copy_of(line.library)))
-  to_install = Set.of(unpatched.map(line => line.library))
-  restarts = machine.processes.keys()
-    .group_by(pid => copy machine.processes[pid].service())
-    .filter_map((service, pids) => restart_of(service, pids, advisories, machine, to_install))
-  installations = to_install.keys().map(library => {
-    installation_of(library, unpatched.filter(line => line.library == library), restarts)
-  })
+pub fn remaining_steps(audit: Audit) -> List<Step> {
+  spec lines = audit.watches.map(watch => watch.advisory)
+  claim fixes_everything(result, lines, audit.machine)
+  claim loads_no_old_copy(result, lines, audit.machine)
+  claim has_no_needless_step(result, lines, audit.machine)
+  claim result.is_empty() == every watch in audit.watches { watch.phase() == :fixed }
+
+  // Those four don't say how the plan is made, and this does.
+  claim follows_the_rules(result, lines, audit.machine)
+
+  steps = steps_for(audit.watches.map(watch => watch.advisory), audit.machine)
+  proof rules_fix_everything(steps, lines, audit.machine)
+  proof rules_load_no_old_copy(steps, lines, audit.machine)
+  proof rules_leave_no_needless_step(steps, lines, audit.machine)
+  steps
+}
+
+fn steps_for(advisories: [Advisory], machine: Machine) -> List<Step> {
+  claim follows_the_rules(result, advisories, machine)
+
+  to_install = old_on_disk(advisories, machine)
+  restarts = restarts_for(advisories, machine, to_install)
+  installations =
+    to_install.keys().map(library => installation_of(library, advisories, machine, restarts))
+  prove every line in advisories {
+    if line.is_old_on_disk(machine) {
+      any installation in installations { installation.library == line.library }
+    }
+  }
+
+  in_order(installations, restarts)
+}
+
+fn in_order(installations: [Installation], restarts: [Restart]) -> List<Step> {
+  proved require installations.all_distinct(installation => installation.library)
+  proved require restarts.all_distinct(restart => restart.service)
+  proved require every installation in installations { installation.is_in_time_for(restarts) }
+
+  claim every installation in installations { result.has(:install(installation)) }
+  claim every restart in restarts { result.has(:restart(restart)) }
+  claim every step in result {
+    match step {
+      :install(installation) => installations.has(installation)
+      :restart(restart) => restarts.has(restart)
+    }
+  }
+
+  claim has_no_repeats(result)
+  claim is_in_order(result)
 
   // An installation is never due after a restart that waits for it, so this puts it first.
   var steps = installations.map(installation => Step.install(installation))
     + restarts.map(restart => Step.restart(restart))
+  prove has_no_repeats(steps)
   steps.sort_by(step => (due_rank(step.due()), step is :restart(_), step.name()))
   steps
 }
@@ -61,7 +108,59 @@ pub fn steps_for(advisories: [Advisory], machine: Machine) -> List<Step> {
 // Having no due time ranks after every time.
 fn due_rank(due: Moment?) -> Int { due?.micros() else Int.max_value() }
 
-// Takes all of the service's running processes. Returns none if none of them is a holdout.
+fn old_on_disk(advisories: [Advisory], machine: Machine) -> Set<Text> {
+  claim every library: Text {
+    result.has(library) == needs_installing(library, advisories, machine)
+  }
+
+  unpatched = advisories.filter(line => line.is_old(machine.disk.copy_of(line.library)))
+  Set.of(unpatched.map(line => line.library))
+}
+
+fn restarts_for(advisories: [Advisory], machine: Machine, to_install: Set<Text>) -> List<Restart> {
+  proved require every library: Text {
+    to_install.has(library) == needs_installing(library, advisories, machine)
+  }
+
+  claim every restart in result { restart.is_right(advisories, machine) }
+  claim every pid, process in machine.processes {
+    if holds_old_copy(process, advisories) {
+      any restart in result { restart.processes.has(pid) }
+    }
+  }
+
+  claim result.all_distinct(restart => restart.service)
+
+  services = pids_by_service(machine)
+  var restarts = List<Restart>()
+  for service, pids in services {
+    invariant every restart in restarts {
+      restart.is_right(advisories, machine) and not _rest.has(restart.service)
+    }
+
+    invariant restarts.all_distinct(restart => restart.service)
+    invariant every pid, process in machine.processes {
+      if holds_old_copy(process, advisories) and not _rest.has(process.service()) {
+        any restart in restarts { restart.processes.has(pid) }
+      }
+    }
+
+    if restart_of(service, pids, advisories, machine, to_install) is some(restart) {
+      restarts.push(restart)
+    }
+  }
+
+  restarts
+}
+
+fn pids_by_service(machine: Machine) -> Map<Text, List<Pid>> {
+  claim every _, process in machine.processes { result.has(process.service()) }
+  claim every service, pids in result { are_pids_of(service, pids, machine) }
+
+  machine.processes.keys().group_by(pid => copy machine.processes[pid].service())
+}
+
+// Returns none if the service has no holdout.
 fn restart_of(
   service: Str,
   pids: [Pid],
@@ -69,10 +168,29 @@ fn restart_of(
   machine: Machine,
   to_install: Set<Text>,
 ) -> Restart? {
+  proved require are_pids_of(service, pids, machine)
+  proved require every library: Text {
+    to_install.has(library) == needs_installing(library, advisories, machine)
+  }
+
+  claim (result is none)
+    == every pid in pids { not holds_old_copy(machine.processes[pid], advisories) }
+  claim if result is some(restart) {
+    restart.service == service and restart.is_right(advisories, machine)
+  }
+
   holdouts = pids.filter(pid => advisories.any(line => is_holdout(machine.processes[pid], line)))
+  prove every pid: Pid {
+    holdouts.has(pid) == (pids.has(pid) and holds_old_copy(machine.processes[pid], advisories))
+  }
+
   if holdouts.is_empty() { return none }
   lines = advisories.filter(line => holdouts.any(pid => is_holdout(machine.processes[pid], line)))
   libraries = libraries_of(pids, machine)
+  prove every library: Text {
+    libraries.has(library) == is_used_by(service, library, machine)
+  }
+
   Restart {
     service,
     processes: holdouts.sorted(),
@@ -88,15 +206,37 @@ fn is_holdout(process: Process, line: Advisory) -> Bool {
 }
 
 fn libraries_of(pids: [Pid], machine: Machine) -> List<Text> {
+  proved require every pid in pids { machine.processes.has(pid) }
+  claim every library: Text {
+    result.has(library) == any pid in pids { machine.processes[pid].copies.has(library) }
+  }
+
   var libraries = Set<Text>()
-  for pid in pids {
-    for library, _ in machine.processes[pid].copies { libraries.add(library) }
+  for index, pid in pids {
+    invariant every library: Text {
+      libraries.has(library)
+        == any done in pids[..index] { machine.processes[done].copies.has(library) }
+    }
+
+    libraries.extend(machine.processes[pid].copies.keys())
   }
 
   libraries.keys().sorted()
 }
 
-fn installation_of(library: Str, lines: [Advisory], restarts: [Restart]) -> Installation {
+fn installation_of(
+  library: Str,
+  advisories: [Advisory],
+  machine: Machine,
+  restarts: [Restart],
+) -> Installation {
+  proved require needs_installing(library, advisories, machine)
+
+  claim result.library == library and result.is_right(advisories, machine)
+  claim result.is_in_time_for(restarts)
+
+  on_disk = machine.disk.copy_of(library)
+  lines = advisories.filter(line => line.library == library and line.is_old(on_disk))
   waiting = restarts.map(restart => if restart.after.has(library) { restart.due } else { none })
   Installation {
     library,
@@ -110,6 +250,9 @@ fn installation_of(library: Str, lines: [Advisory], restarts: [Restart]) -> Inst
 fn highest_fix(lines: [Advisory]) -> Version {
   require not lines.is_empty()
 
+  claim any line in lines { line.fixed_in == result }
+  claim every line in lines { not result.is_before(line.fixed_in) }
+
   var highest = lines[0].fixed_in
   for line in lines {
     if highest.is_before(line.fixed_in) { highest = line.fixed_in }
@@ -118,7 +261,12 @@ fn highest_fix(lines: [Advisory]) -> Version {
   highest
 }
 
-fn earliest(dues: [Moment?]) -> Moment? { dues.filter_map(due => due).min() }
+fn earliest(dues: [Moment?]) -> Moment? {
+  claim result is none or dues.has(result)
+  claim every due in dues { is_no_later(result, due) }
+
+  dues.filter_map(due => due).min()
+}
 
 fn names_of(lines: [Advisory]) -> List<Text> {
   var names = lines.map(line => line.name)

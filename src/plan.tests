@@ -1,5 +1,4 @@
 import random
-import ./audit { Audit }
 import ./events { Event, Program }
 import ./samples { hour, install_ssl, start_server, start_shell, version_of }
 
@@ -162,7 +161,7 @@ test "doing the steps in order mends the machine, and none can be left out" (see
   var rng = random.new(seed)
   for _ in 0..10 {
     audit = random_audit(edit rng)
-    steps = steps_for(audit.watches.map(watch => watch.advisory), audit.machine)
+    steps = remaining_steps(audit)
     expect is_mended_by(steps, audit)
     for index in 0..steps.size {
       expect not is_mended_by(steps[..index] + steps[index + 1..], audit)

@@ -30,7 +30,7 @@ pub fn advisory_report(audit: Audit) -> Text {
 }
 
 pub fn plan_report(audit: Audit) -> Text {
-  steps = plan.steps_for(audit.watches.map(watch => watch.advisory), audit.machine)
+  steps = plan.remaining_steps(audit)
   total = steps.size.with_noun("step", "steps")
   late = steps.count(step => step.late_by(audit.now) is not none)
   var report = "Plan as of {time_text(audit.now)}: {total}, {late.with_commas()} late\n"

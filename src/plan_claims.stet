@@ -1,0 +1,214 @@
+// The terms of the plan's claims, and why a plan that follows the rules does its job.
+part of plan
+
+// A library's copy on disk once these steps are done.
+spec fn disk_after(steps: [Step], machine: Machine, library: Str) -> LibraryCopy {
+  last = steps.last() else return machine.disk.copy_of(library)
+  if last is :install(installation) and installation.library == library {
+    :known(Frozen.of(installation.version))
+  } else {
+    disk_after(steps[..steps.size - 1], machine, library)
+  }
+}
+
+// After the steps, no old copy is on disk, and every process that held one has ended.
+spec fn fixes_everything(steps: [Step], advisories: [Advisory], machine: Machine) -> Bool {
+  (every line in advisories { not line.is_old(disk_after(steps, machine, line.library)) })
+    and every pid, process in machine.processes {
+      if holds_old_copy(process, advisories) {
+        any step in steps { step.ends(pid) }
+      }
+    }
+}
+
+// Each restart loads its service's libraries from the disk as the steps before it have left it.
+spec fn loads_no_old_copy(steps: [Step], advisories: [Advisory], machine: Machine) -> Bool {
+  every index, step in steps {
+    every line in advisories {
+      if step is :restart(restart) and is_used_by(restart.service, line.library, machine) {
+        not line.is_old(disk_after(steps[..index], machine, line.library))
+      }
+    }
+  }
+}
+
+spec fn has_no_needless_step(steps: [Step], advisories: [Advisory], machine: Machine) -> Bool {
+  every index in 0..steps.size {
+    not fixes_everything(steps.without(index), advisories, machine)
+  }
+}
+
+spec fn follows_the_rules(steps: [Step], advisories: [Advisory], machine: Machine) -> Bool {
+  (every step in steps { step.is_right(advisories, machine) })
+    and (every line in advisories {
+      if line.is_old_on_disk(machine) {
+        any step in steps { step.installs(line.library) }
+      }
+    })
+    and (every pid, process in machine.processes {
+      if holds_old_copy(process, advisories) {
+        any step in steps { step.ends(pid) }
+      }
+    })
+    and has_no_repeats(steps)
+    and is_in_order(steps)
+}
+
+spec fn needs_installing(library: Str, advisories: [Advisory], machine: Machine) -> Bool {
+  any line in advisories { line.library == library and line.is_old_on_disk(machine) }
+}
+
+spec fn holds_old_copy(process: Process, advisories: [Advisory]) -> Bool {
+  any line in advisories { line.is_old(process.copy_of(line.library)) }
+}
+
+spec fn is_used_by(service: Str, library: Str, machine: Machine) -> Bool {
+  any _, process in machine.processes {
+    process.service() == service and process.copies.has(library)
+  }
+}
+
+// It asks for the fix of a line that finds the disk's copy old, and no line finds that version old.
+spec fn Installation.is_right(self, advisories: [Advisory], machine: Machine) -> Bool {
+  (any line in advisories {
+    line.library == @library and line.is_old_on_disk(machine) and line.fixed_in == @version
+  })
+    and every line in advisories {
+      line.library != @library or not @version.is_before(line.fixed_in)
+    }
+}
+
+// It lists just the service's holdouts, of which there are some, and waits for just those of the
+// service's libraries that are old on disk.
+spec fn Restart.is_right(self, advisories: [Advisory], machine: Machine) -> Bool {
+  not @processes.is_empty()
+    and (every pid: Pid {
+      @processes.has(pid)
+        == (machine.processes.get(pid) is some(process)
+          and process.service() == @service
+          and holds_old_copy(process, advisories))
+    })
+    and (every library: Text {
+      @after.has(library)
+        == (is_used_by(@service, library, machine)
+          and needs_installing(library, advisories, machine))
+    })
+}
+
+spec fn Step.is_right(self, advisories: [Advisory], machine: Machine) -> Bool {
+  match self {
+    :install(installation) => installation.is_right(advisories, machine)
+    :restart(restart) => restart.is_right(advisories, machine)
+  }
+}
+
+spec fn Step.installs(self, library: Str) -> Bool {
+  self is :install(installation) and installation.library == library
+}
+
+spec fn Step.ends(self, pid: Pid) -> Bool {
+  self is :restart(restart) and restart.processes.has(pid)
+}
+
+spec fn are_pids_of(service: Str, pids: [Pid], machine: Machine) -> Bool {
+  every pid: Pid {
+    pids.has(pid) == (machine.processes.get(pid) is some(process) and process.service() == service)
+  }
+}
+
+spec fn is_no_later(due: Moment?, other: Moment?) -> Bool {
+  if other is some(limit) { due is some(time) and time <= limit }
+}
+
+spec fn Installation.is_in_time_for(self, restarts: [Restart]) -> Bool {
+  every restart in restarts {
+    if restart.after.has(@library) { is_no_later(@due, restart.due) }
+  }
+}
+
+// No library or service has two steps.
+spec fn has_no_repeats(steps: [Step]) -> Bool {
+  every j in 0..steps.size {
+    every i in 0..j {
+      (steps[i] is :restart(_)) != (steps[j] is :restart(_)) or steps[i].name() != steps[j].name()
+    }
+  }
+}
+
+// Due times never go backward, and no restart comes before an installation that it waits for.
+spec fn is_in_order(steps: [Step]) -> Bool {
+  every j in 0..steps.size {
+    every i in 0..j {
+      is_no_later(steps[i].due(), steps[j].due())
+        and not (steps[i] is :restart(restart)
+          and steps[j] is :install(installation)
+          and restart.after.has(installation.library))
+    }
+  }
+}
+
+proof fn only_an_installation_changes_the_disk(steps: [Step], machine: Machine, library: Str) {
+  claim if any step in steps { step.installs(library) } {
+    any step in steps {
+      step is :install(installation)
+        and installation.library == library
+        and disk_after(steps, machine, library) == :known(Frozen.of(installation.version))
+    }
+  } else {
+    disk_after(steps, machine, library) == machine.disk.copy_of(library)
+  }
+
+  if not steps.is_empty() {
+    only_an_installation_changes_the_disk(steps[..steps.size - 1], machine, library)
+  }
+}
+
+proof fn rules_fix_everything(steps: [Step], advisories: [Advisory], machine: Machine) {
+  require follows_the_rules(steps, advisories, machine)
+
+  claim fixes_everything(steps, advisories, machine)
+
+  prove every line in advisories { not line.is_old(disk_after(steps, machine, line.library)) } by {
+    only_an_installation_changes_the_disk(steps, machine, line.library)
+  }
+}
+
+proof fn rules_load_no_old_copy(steps: [Step], advisories: [Advisory], machine: Machine) {
+  require follows_the_rules(steps, advisories, machine)
+
+  claim loads_no_old_copy(steps, advisories, machine)
+
+  prove every index, step in steps {
+    every line in advisories {
+      if step is :restart(restart) and is_used_by(restart.service, line.library, machine) {
+        not line.is_old(disk_after(steps[..index], machine, line.library))
+      }
+    }
+  } by {
+    only_an_installation_changes_the_disk(steps[..index], machine, line.library)
+    prove if line.is_old_on_disk(machine) {
+      any earlier in steps[..index] { earlier.installs(line.library) }
+    }
+  }
+}
+
+proof fn rules_leave_no_needless_step(steps: [Step], advisories: [Advisory], machine: Machine) {
+  require follows_the_rules(steps, advisories, machine)
+
+  claim has_no_needless_step(steps, advisories, machine)
+
+  prove every index in 0..steps.size {
+    not fixes_everything(steps.without(index), advisories, machine)
+  } by {
+    match steps[index] {
+      :install(installation) => {
+        prove every other in steps.without(index) { not other.installs(installation.library) }
+        only_an_installation_changes_the_disk(steps.without(index), machine, installation.library)
+      }
+      :restart(restart) => {
+        prove restart.processes.has(restart.processes[0])
+        prove every other in steps.without(index) { not other.ends(restart.processes[0]) }
+      }
+    }
+  }
+}
