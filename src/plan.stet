@@ -179,16 +179,22 @@ fn restart_of(
     restart.service == service and restart.is_right(advisories, machine)
   }
 
-  holdouts = pids.filter(pid => advisories.any(line => is_holdout(machine.processes[pid], line)))
+  holdouts = pids.filter(pid => advisories.any(line => is_holdout(pid, line, machine)))
   prove every pid: Pid {
     holdouts.has(pid) == (pids.has(pid) and holds_old_copy(machine.processes[pid], advisories))
   }
 
   if holdouts.is_empty() { return none }
-  lines = advisories.filter(line => holdouts.any(pid => is_holdout(machine.processes[pid], line)))
+  lines = advisories.filter(line => pids.any(pid => is_holdout(pid, line, machine)))
   libraries = libraries_of(pids, machine)
-  prove every library: Text {
-    libraries.has(library) == is_used_by(service, library, machine)
+  proof pids_stand_for_service(service, pids, advisories, machine)
+  due = earliest_due(lines)
+  prove every line in advisories {
+    if line.is_old_in_service(machine, service) { lines.has(line) }
+  }
+
+  prove every line in lines {
+    advisories.has(line) and line.is_old_in_service(machine, service)
   }
 
   Restart {
@@ -197,12 +203,12 @@ fn restart_of(
     after: libraries.filter(library => to_install.has(library)),
     missing: libraries.filter(library => machine.disk.copy_of(library) is :absent),
     advisories: names_of(lines),
-    due: earliest(lines.map(line => line.due)),
+    due,
   }
 }
 
-fn is_holdout(process: Process, line: Advisory) -> Bool {
-  line.is_old(process.copy_of(line.library))
+fn is_holdout(pid: Pid, line: Advisory, machine: Machine) -> Bool {
+  machine.processes.get(pid) is some(process) and line.is_old(process.copy_of(line.library))
 }
 
 fn libraries_of(pids: [Pid], machine: Machine) -> List<Text> {
@@ -234,6 +240,8 @@ fn installation_of(
 
   claim result.library == library and result.is_right(advisories, machine)
   claim result.is_in_time_for(restarts)
+  claim result.has_own_due(advisories, machine)
+    or any restart in restarts { result.is_due_with(restart) }
 
   on_disk = machine.disk.copy_of(library)
   lines = advisories.filter(line => line.library == library and line.is_old(on_disk))
@@ -259,6 +267,13 @@ fn highest_fix(lines: [Advisory]) -> Version {
   }
 
   highest
+}
+
+fn earliest_due(lines: [Advisory]) -> Moment? {
+  claim result is none or any line in lines { line.due == result }
+  claim every line in lines { is_no_later(result, line.due) }
+
+  earliest(lines.map(line => line.due))
 }
 
 fn earliest(dues: [Moment?]) -> Moment? {

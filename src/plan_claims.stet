@@ -50,6 +50,13 @@ spec fn follows_the_rules(steps: [Step], advisories: [Advisory], machine: Machin
         any step in steps { step.ends(pid) }
       }
     })
+    and (every step in steps {
+      if step is :install(installation) and not installation.has_own_due(advisories, machine) {
+        any other in steps {
+          other is :restart(restart) and installation.is_due_with(restart)
+        }
+      }
+    })
     and has_no_repeats(steps)
     and is_in_order(steps)
 }
@@ -68,18 +75,20 @@ spec fn is_used_by(service: Str, library: Str, machine: Machine) -> Bool {
   }
 }
 
-// It asks for the fix of a line that finds the disk's copy old, and no line finds that version old.
+// It asks for the fix of one of its lines, no line finds that version old, and it's due no later
+// than any of its own.
 spec fn Installation.is_right(self, advisories: [Advisory], machine: Machine) -> Bool {
-  (any line in advisories {
-    line.library == @library and line.is_old_on_disk(machine) and line.fixed_in == @version
-  })
-    and every line in advisories {
+  (any line in advisories { @is_for(line, machine) and line.fixed_in == @version })
+    and (every line in advisories {
       line.library != @library or not @version.is_before(line.fixed_in)
+    })
+    and every line in advisories {
+      if @is_for(line, machine) { is_no_later(@due, line.due) }
     }
 }
 
-// It lists just the service's holdouts, of which there are some, and waits for just those of the
-// service's libraries that are old on disk.
+// It lists just the service's holdouts, of which there are some. Of the service's libraries, it
+// waits for just those that are old on disk, and calls just the removed ones missing.
 spec fn Restart.is_right(self, advisories: [Advisory], machine: Machine) -> Bool {
   not @processes.is_empty()
     and (every pid: Pid {
@@ -93,6 +102,11 @@ spec fn Restart.is_right(self, advisories: [Advisory], machine: Machine) -> Bool
         == (is_used_by(@service, library, machine)
           and needs_installing(library, advisories, machine))
     })
+    and (every library: Text {
+      @missing.has(library)
+        == (is_used_by(@service, library, machine) and machine.disk.copy_of(library) is :absent)
+    })
+    and @has_earliest_due(advisories, machine)
 }
 
 spec fn Step.is_right(self, advisories: [Advisory], machine: Machine) -> Bool {
@@ -100,6 +114,28 @@ spec fn Step.is_right(self, advisories: [Advisory], machine: Machine) -> Bool {
     :install(installation) => installation.is_right(advisories, machine)
     :restart(restart) => restart.is_right(advisories, machine)
   }
+}
+
+spec fn Restart.has_earliest_due(self, advisories: [Advisory], machine: Machine) -> Bool {
+  (every line in advisories {
+    if line.is_old_in_service(machine, @service) { is_no_later(@due, line.due) }
+  })
+    and (@due is none or any line in advisories {
+      line.is_old_in_service(machine, @service) and line.due == @due
+    })
+}
+
+spec fn Installation.is_for(self, line: Advisory, machine: Machine) -> Bool {
+  line.library == @library and line.is_old_on_disk(machine)
+}
+
+// It's due with one of its own lines, or not at all.
+spec fn Installation.has_own_due(self, advisories: [Advisory], machine: Machine) -> Bool {
+  @due is none or any line in advisories { @is_for(line, machine) and line.due == @due }
+}
+
+spec fn Installation.is_due_with(self, restart: Restart) -> Bool {
+  restart.after.has(@library) and restart.due == @due
 }
 
 spec fn Step.installs(self, library: Str) -> Bool {
@@ -145,6 +181,26 @@ spec fn is_in_order(steps: [Step]) -> Bool {
           and restart.after.has(installation.library))
     }
   }
+}
+
+proof fn pids_stand_for_service(
+  service: Str,
+  pids: [Pid],
+  advisories: [Advisory],
+  machine: Machine,
+) {
+  require are_pids_of(service, pids, machine)
+
+  claim every line in advisories {
+    pids.any(pid => is_holdout(pid, line, machine)) == line.is_old_in_service(machine, service)
+  }
+
+  claim every library: Text {
+    is_used_by(service, library, machine)
+      == any pid in pids { machine.processes[pid].copies.has(library) }
+  }
+
+  prove every pid, process in machine.processes { pids.has(pid) == (process.service() == service) }
 }
 
 proof fn only_an_installation_changes_the_disk(steps: [Step], machine: Machine, library: Str) {
