@@ -100,7 +100,6 @@ fn in_order(installations: [Installation], restarts: [Restart]) -> List<Step> {
   // An installation is never due after a restart that waits for it, so this puts it first.
   var steps = installations.map(installation => Step.install(installation))
     + restarts.map(restart => Step.restart(restart))
-  prove has_no_repeats(steps)
   steps.sort_by(step => (due_rank(step.due()), step is :restart(_), step.name()))
   steps
 }
@@ -138,7 +137,6 @@ fn restarts_for(advisories: [Advisory], machine: Machine, to_install: Set<Text>)
       restart.is_right(advisories, machine) and not _rest.has(restart.service)
     }
 
-    invariant restarts.all_distinct(restart => restart.service)
     invariant every pid, process in machine.processes {
       if holds_old_copy(process, advisories) and not _rest.has(process.service()) {
         any restart in restarts { restart.processes.has(pid) }

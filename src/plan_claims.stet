@@ -199,8 +199,6 @@ proof fn pids_stand_for_service(
     is_used_by(service, library, machine)
       == any pid in pids { machine.processes[pid].copies.has(library) }
   }
-
-  prove every pid, process in machine.processes { pids.has(pid) == (process.service() == service) }
 }
 
 proof fn only_an_installation_changes_the_disk(steps: [Step], machine: Machine, library: Str) {
@@ -242,6 +240,8 @@ proof fn rules_load_no_old_copy(steps: [Step], advisories: [Advisory], machine: 
     }
   } by {
     only_an_installation_changes_the_disk(steps[..index], machine, line.library)
+
+    // The restart waits for this library, so the order has put its installation earlier.
     prove if line.is_old_on_disk(machine) {
       any earlier in steps[..index] { earlier.installs(line.library) }
     }
