@@ -2,7 +2,7 @@
 part plan_claims
 
 import ./advisory { Advisory }
-import ./audit { Audit }
+import ./audit { Audit, fixed_means_no_old_copy }
 import ./events { Pid }
 import ./machine { LibraryCopy, Machine, Process }
 import ./version { Version }
@@ -61,6 +61,12 @@ pub fn remaining_steps(audit: Audit) -> List<Step> {
   proof rules_fix_everything(steps, lines, audit.machine)
   proof rules_load_no_old_copy(steps, lines, audit.machine)
   proof rules_leave_no_needless_step(steps, lines, audit.machine)
+  prove every index, watch in audit.watches {
+    lines[index] == watch.advisory and (watch.phase() == :fixed or not steps.is_empty())
+  } by {
+    fixed_means_no_old_copy(audit, index)
+  }
+
   steps
 }
 
@@ -243,12 +249,16 @@ fn installation_of(
 
   on_disk = machine.disk.copy_of(library)
   lines = advisories.filter(line => line.library == library and line.is_old(on_disk))
+  prove every line in advisories {
+    lines.has(line) == (line.library == library and line.is_old_on_disk(machine))
+  }
+
   waiting = restarts.map(restart => if restart.after.has(library) { restart.due } else { none })
   Installation {
     library,
     version: highest_fix(lines),
     advisories: names_of(lines),
-    due: earliest(lines.map(line => line.due) + waiting),
+    due: earliest([earliest_due(lines), earliest(waiting)]),
   }
 }
 
