@@ -58,6 +58,8 @@ The report is as of the last record, or of `--at TIME`, which may be earlier or 
 
 Every advisory counts, even one that's published after the report's time. An empty plan is just its heading. Warnings, refusals and exit codes are as without `--plan`, and `--copies` still adds its table.
 
+The plan only knows of the libraries that a service's running processes have loaded, and not of one that only a helper that has since exited uses.
+
 ## Exit codes and warnings
 | Code | Meaning |
 |-|-|
@@ -119,6 +121,12 @@ These are proved for any records and advisories, once they've been read. They ta
 - They begin at zero, and only time adds to them. Every advisory gets all the time between records, in the wait that's described above and in no other.
 - A service's wait is all the time in which the copy on disk wasn't old and one of its own processes held an old one. It lies between zero and its advisory's wait for a restart.
 
+**The plan,** if an installation puts the named version on disk, and a restart ends the listed processes and loads its service's libraries afresh
+- Doing the steps in order leaves no old copy, on disk or in a process, and no restart loads one. Leaving out any one step would leave an old copy.
+- It's empty exactly when every advisory reads as fixed. No library or service has two steps.
+- An installation asks for the highest fix of its lines. A restart has just its service's holdouts, and just the right libraries for `After` and `Missing`.
+- Each step is due as described above, and is late just after that time, by the time since. The steps are in order of due time, with `none` last.
+
 **The exit code,** once the options are accepted
 - It's 2, with no report, if a file can't be read, a line or a dpkg.log is refused, or there are no advisories. The only other causes of a 2 are process logs with no records, and a fork or a reload by a process that isn't running.
 - Otherwise it's 3 if writing the report fails, and 1 if any advisory has an old copy left, on disk or in a process. If none has, it's 4 if a warning that's marked as leaving doubt was printed, and 0 if none was.
@@ -126,12 +134,13 @@ These are proved for any records and advisories, once they've been read. They ta
 - Replaying a reboot settles just the earlier warnings that are marked as waiting for one, and replaying any other record settles none. If no reboot is replayed, no warning is settled.
 
 The proofs stop here, and the rest is only tested:
-- **Reading:** turning lines into records, deciding which lines and logs to refuse, and handing each file's records to the merge. Rule 7 of NOTES.md rests on these tests, and so does noticing that a dpkg.log has no `status` line.
+- **Reading:** turning lines into records and deadlines into due times, deciding which lines and logs to refuse, and handing each file's records to the merge. Rule 7 of NOTES.md rests on these tests, and so does noticing that a dpkg.log has no `status` line.
 - **The order of versions.** The proofs use the program's own order. That it's Debian's is only tested.
 - **Printing:** writing out times, waits and counts, the other cells of the rows, each advisory's heading, and putting the rows together into the report. Also `--copies`.
+- **The plan's details:** each step's `Advisories`, the spelling of its version, that its lists are sorted and have no repeats, the order of tied steps where neither waits for the other, and printing the steps and their heading. Also that deadlines leave the report alone.
 - **The warnings:** when each is given, what it says, how the replay marks it, and that it leaves the report alone.
 - **That the command finishes.** The proofs are about runs that don't crash. Indexes and counts are checked at run time, and so is that the replay's clock never goes backward.
 
-The tests compare the whole report and the exit code with a slow model. Its made-up logs cover two libraries, are unsorted, split over files and full of ties, and are run with and without `--at`. It also makes up patched machines, where doubt alone decides between 0 and 4.
+The tests compare the whole report, the whole plan and the exit code with a slow model. Its made-up logs cover two libraries, are unsorted, split over files and full of ties, and are run with and without `--at`. It also makes up patched machines, where doubt alone decides between 0 and 4. Another test replays the steps of made-up machines' plans, whole and with each one left out.
 
-The logs are held in memory. A million records against 100 advisories took about 6 seconds and 170 MB. Each record visits every advisory, so against 3,000 they took about two minutes.
+The logs are held in memory. A million records against 100 advisories took about 6 seconds and 170 MB. Each record visits every advisory, so against 3,000 they took about two minutes. `--plan` takes about as long as the report.
