@@ -1,7 +1,7 @@
 # Notes
 
 ## Open questions about the spec
-None.
+- Should `--first` ever put a restart ahead of an installation that it waits for? The ticket says that the restart moves to the front, but there it would load the old copy again, which breaks rule 11. So the installations in its `After` move up with it, in their usual order, and it comes straight after them. It's step 1 whenever it has no `After`.
 
 ## Rules that must always hold
 1. Installing, rolling back or removing a library never changes the copy that a running process holds.
@@ -14,9 +14,11 @@ None.
 8. The exit code is 0 only if every advisory is fixed and no warning leaves doubt.
 9. It's 4 only if every advisory reads as fixed and a warning that leaves doubt was printed.
 10. A warning never changes the report on standard output.
-11. Doing the plan's steps in order leaves every advisory fixed, and no restart loads an old copy. An installation puts the named version on disk. A restart ends the listed processes and loads the service's libraries afresh.
+11. With or without `--first`, doing the plan's steps in order leaves every advisory fixed, and no restart loads an old copy. An installation puts the named version on disk. A restart ends the listed processes and loads the service's libraries afresh.
 12. No step of the plan is needless, and it's empty exactly when every advisory reads as fixed.
 13. A deadline that's accepted changes neither the ordinary report nor the exit code, and `--plan` changes no warning, refusal or exit code.
+14. The plan has the same steps with `--first` as without it. Only their order and numbers may differ.
+15. Which service is put first never changes the exit code.
 
 ## Other rules
 - One run covers one machine, with the formats and the order of versions that README.md gives. It's meant for hundreds of advisories, and not a distribution's whole list.
@@ -49,4 +51,5 @@ None.
 - If an installation's highest fix is spelled in several ways, as `2.10` and `2.10-0`, the plan spells it as the first of those lines does.
 - The plan's lists of names have each once. They and its tied steps are sorted byte by byte, as the report's services are, so `ADV-10` comes before `ADV-9`.
 - The counts in the plan's heading have commas, as the report's do. The steps' numbers have none.
+- An empty name for `--first` is refused, as no name is. The "no restart" warning comes after any others, and escapes a control character in the name.
 - Waits are measured in microseconds, and printed in whole seconds, rounded down.
