@@ -39,6 +39,10 @@ pub fn Step.late_by(self, now: Moment) -> Duration? {
   if now > due { now - due } else { none }
 }
 
+pub fn Step.restarts(self, service: Str) -> Bool {
+  self is :restart(restart) and restart.service == service
+}
+
 // The library or the service.
 fn Step.name(self) -> Str {
   match self {
@@ -47,7 +51,8 @@ fn Step.name(self) -> Str {
   }
 }
 
-pub fn remaining_steps(audit: Audit) -> List<Step> {
+// `first` is a service to restart as early as it can be.
+pub fn remaining_steps(audit: Audit, first: Text? = none) -> List<Step> {
   spec lines = audit.watches.map(watch => watch.advisory)
   claim fixes_everything(result, lines, audit.machine)
   claim loads_no_old_copy(result, lines, audit.machine)
@@ -57,7 +62,8 @@ pub fn remaining_steps(audit: Audit) -> List<Step> {
   // Those four don't say how the plan is made, and this does.
   claim follows_the_rules(result, lines, audit.machine)
 
-  steps = steps_for(audit.watches.map(watch => watch.advisory), audit.machine)
+  var steps = steps_for(audit.watches.map(watch => watch.advisory), audit.machine)
+  if first is some(service) { put_first(edit steps, service) }
   proof rules_fix_everything(steps, lines, audit.machine)
   proof rules_load_no_old_copy(steps, lines, audit.machine)
   proof rules_leave_no_needless_step(steps, lines, audit.machine)
@@ -112,6 +118,22 @@ fn in_order(installations: [Installation], restarts: [Restart]) -> List<Step> {
 
 // Having no due time ranks after every time.
 fn due_rank(due: Moment?) -> Int { due?.micros() else Int.max_value() }
+
+// The installations that the service's restart waits for move up with it, or it would load an old
+// copy.
+fn put_first(edit steps: List<Step>, service: Str) {
+  index = steps.find_where(step => step.restarts(service)) else return
+  :restart(restart) = copy steps[index] else panic("only a restart restarts a service")
+  steps.sort_by_int(step => restart.rank_of(step))
+}
+
+fn Restart.rank_of(self, step: Step) -> Int {
+  match step {
+    :install(installation) if @after.has(installation.library) => 0
+    :restart(restart) if restart.service == @service => 1
+    else => 2
+  }
+}
 
 fn old_on_disk(advisories: [Advisory], machine: Machine) -> Set<Text> {
   claim every library: Text {

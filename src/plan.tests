@@ -104,6 +104,26 @@ test "steps go by due time with none last, then installations first, and then by
     == ["ssl", "zlib", "Web", "mail", "web", "gif", "png", "xml"]
 }
 
+test "a restart that's put first takes along just the installations that it waits for" {
+  lines = [
+    line("A", "gif", "2", 1),
+    line("A", "zlib", "2", 2),
+    line("A", "png", "2", 3),
+    line("A", "ssl", "2", 4),
+  ]
+  machine = machine_after([start_server(1, "mail"), start_using(2, "gif", ["ssl"])])
+  (service, order) = each(
+    ("nobody", "gif ssl zlib *mail png *gif"),
+    ("png", "gif ssl zlib *mail png *gif"),
+    ("mail", "ssl zlib *mail gif png *gif"),
+    ("gif", "ssl *gif gif zlib *mail png"),
+  )
+  var steps = steps_for(lines, machine)
+  put_first(edit steps, service)
+  expect steps.map(step => "{if step is :restart(_) { "*" } else { "" }}{step.name()}").join(" ")
+    == order
+}
+
 const libraries: List<Text> = ["ssl", "xml", "zlib"]
 const versions: List<Text> = ["1", "2~rc1", "2", "2-0", "10", "1:1"]
 const services: List<Text> = ["mail", "ssl", "web"]
@@ -165,6 +185,19 @@ test "doing the steps in order mends the machine, and none can be left out" (see
     expect is_mended_by(steps, audit)
     for index in 0..steps.size {
       expect not is_mended_by(steps[..index] + steps[index + 1..], audit)
+    }
+  }
+}
+
+test "whichever service is put first, the same steps still mend the machine" (seed: u64) {
+  var rng = random.new(seed)
+  for _ in 0..10 {
+    audit = random_audit(edit rng)
+    usual = remaining_steps(audit)
+    for service in services {
+      steps = remaining_steps(audit, service)
+      expect steps.size == usual.size and usual.all(step => steps.has(step))
+      expect is_mended_by(steps, audit)
     }
   }
 }
