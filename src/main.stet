@@ -9,6 +9,7 @@ import ./dpkg
 import ./input { BadLine, Source }
 import ./lists
 import ./logs
+import ./plan
 import ./replay { Replay }
 import ./report
 import ./warning { Warning }
@@ -25,16 +26,20 @@ data Options {
   zone: ZoneName?,       // the time zone of a dpkg.log, such as UTC or Europe/Berlin
   at: ReportTime?,       // report as of this time, and not the last record's
   plan: Bool,            // print what to install and restart, in order, in place of the report
+  first: ServiceName?,   // print the plan with this restart first, after any installation it needs
   copies: Bool,          // also list every copy that each running process holds
 }
 
 type Logs = List<cli.File> where it.size > 0
+type ServiceName = Text where not it.is_empty(), "must be a service's name"
 type ZoneName = Text where tzdata.load(it) is not none, "must be a time zone, such as Europe/Berlin"
 
 type ReportTime = Moment
   where time.min_millis <= it.ms() <= time.max_millis, "must be in the years 0 to 9999, in UTC"
 
-Options is cli.Cli { zone as "--zone NAME", at as "--at TIME" }
+Options is cli.Cli {
+  zone as "--zone NAME", at as "--at TIME", first as "--first SERVICE"
+}
 
 // An input that failed to export would otherwise look like a machine with no holdouts.
 table EmptyInput | message: Str {
@@ -128,6 +133,12 @@ fn replay_files(options: Options) -> Findings {
   Findings { audit: replay.audit, warnings }
 }
 
+fn no_restart_warning(service: Str) -> Warning {
+  name = system.unquoted_line(service)
+  text = "the plan has no restart for '{name}', so it's in its usual order"
+  Warning { text, doubt: :harmless }
+}
+
 fn warning_line(warning: Warning) -> Text { "holdouts: warning: {warning.text}" }
 
 fn print_warnings(warnings: [Warning]) uses Stderr {
@@ -185,9 +196,15 @@ fn main() -> u8 {
   }
 
   print_warnings(findings.warnings)
+  wants_plan = options.plan or options.first is not none
+  steps = if wants_plan { plan.remaining_steps(findings.audit, options.first) } else { [] }
+  if options.first is some(service) and not steps.any(step => step.restarts(service)) {
+    print_warnings([no_restart_warning(service)])
+  }
+
   io.with_stdout(add => {
-    if options.plan {
-      add(report.plan_report(findings.audit))
+    if wants_plan {
+      add(report.plan_report(steps, findings.audit))
     } else {
       add(report.advisory_report(findings.audit))
     }

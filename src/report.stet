@@ -29,8 +29,7 @@ pub fn advisory_report(audit: Audit) -> Text {
   report
 }
 
-pub fn plan_report(audit: Audit) -> Text {
-  steps = plan.remaining_steps(audit)
+pub fn plan_report(steps: [Step], audit: Audit) -> Text {
   total = steps.size.with_noun("step", "steps")
   late = steps.count(step => step.late_by(audit.now) is not none)
   var report = "Plan as of {time_text(audit.now)}: {total}, {late.with_commas()} late\n"

@@ -63,4 +63,5 @@ expect_exit 0 "$PROGRAM" --help
 expect_text out usage
 expect_text out '4 if every advisory reads as fixed'
 expect_text out --plan
+expect_text out '--first SERVICE'
 expect_text out DEADLINE
