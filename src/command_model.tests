@@ -321,35 +321,42 @@ fn wait_text(hours: Int, is_unfinished: Bool) -> Text {
 // Due hours are numbers here, and this stands for none.
 const no_due = 99
 
-// A step of the plan, with the lines that follow its Due.
-data Planned { due: Int, title: Text, details: List<Text> }
+// A step of the plan, with the lines that follow its Due. `name` is its library or its service,
+// and no service here has a library's name.
+data Planned { name: Text, due: Int, title: Text, details: List<Text>, after: List<Text> = [] }
 
 // The plan's lines, in the same form as the report's.
-pub fn Case.plan(self) -> List<Text> {
+pub fn Case.plan(self, first: Text? = none) -> List<Text> {
   (history, _) = @history()
   now = hour_after(history)
 
   // These are in the order for a tie.
-  steps = Library.all.filter_map(library => @installation(history, library))
+  unsorted = Library.all.filter_map(library => @installation(history, library))
     + model.services.filter_map(service => @restart(history, service))
+  var steps = List<Planned>()
+  for due in 0..=no_due { steps += unsorted.filter(step => step.due == due) }
+
+  if first is some(service) and @restart(history, service) is some(restart) {
+    awaited = steps.filter(step => restart.after.has(step.name))
+    passed = steps.filter(step => step != restart and not awaited.has(step))
+    steps = awaited + [restart] + passed
+  }
+
   total = if steps.size == 1 { "1 step" } else { "{steps.size} steps" }
   late = steps.count(step => step.due < now)
-  var lines: List<Text> = ["Plan as of {time_text(now)}: {total}, {late} late"], number = 0
-  for due in 0..=no_due {
-    for step in steps.filter(step => step.due == due) {
-      number += 1
-      lines.push("{number}. {step.title}")
-      lines.push(
-        if due == no_due {
-          "Due none"
-        } else if due < now {
-          "Due {time_text(due)}, late by {now - due}h"
-        } else {
-          "Due {time_text(due)}"
-        }
-      )
-      lines += step.details
-    }
+  var lines: List<Text> = ["Plan as of {time_text(now)}: {total}, {late} late"]
+  for index, step in steps {
+    lines.push("{index + 1}. {step.title}")
+    lines.push(
+      if step.due == no_due {
+        "Due none"
+      } else if step.due < now {
+        "Due {time_text(step.due)}, late by {now - step.due}h"
+      } else {
+        "Due {time_text(step.due)}"
+      }
+    )
+    lines += step.details
   }
 
   lines
@@ -366,6 +373,7 @@ fn Case.installation(self, history: [Step], library: Library) -> Planned? {
   }
 
   Planned {
+    name: library.name,
     due,
     title: "Install {library.name} {version} or later",
     details: listing("Advisories", lines.map(i => "A{i}"))
@@ -384,12 +392,14 @@ fn Case.restart(self, history: [Step], service: Str) -> Planned? {
 
   missing = used.filter(library => on_disk(history, library) == model.no_copy)
   Planned {
+    name: service,
     due: @due_of(lines),
     title: "Restart {service}",
     details: listing("Advisories", lines.map(i => "A{i}"))
       + listing("Processes", pids.map(pid => "{pid}"))
       + listing("After", after.map(library => "{library.name}"))
       + listing("Missing", missing.map(library => "{library.name}")),
+    after: after.map(library => "{library.name}"),
   }
 }
 

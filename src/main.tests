@@ -2,6 +2,7 @@
 import random
 import server/scenarios { CommandResult, run_command, start_command, write_file }
 import ./command_model { Case }
+import ./model
 
 const advisories: [u8] = embed "../example/advisories.txt"
 const programs: [u8] = embed "../example/programs.txt"
@@ -285,6 +286,7 @@ fn expect_as_modeled(edit case: Case) {
     expect run.exit_code == 2 and run.stdout == ""
     expect run.stderr.starts_with("holdouts: {place}: process ")
     expect run_command("{command} --plan") == run
+    expect run_command("{command} --first web") == run
     run = run_case(case)
   }
 
@@ -295,6 +297,14 @@ fn expect_as_modeled(edit case: Case) {
   planned = run_command("{command} --plan")
   expect plain_lines(planned.stdout) == case.plan()
   expect planned.exit_code == run.exit_code and planned.stderr == run.stderr
+
+  for name in model.services + ["ssl"] {
+    reordered = run_command("{command} --first {name}")
+    expect plain_lines(reordered.stdout) == case.plan(name)
+    expect reordered.exit_code == run.exit_code
+    has_restart = planned.stdout.contains(". Restart {name}\n")
+    expect reordered.stderr == run.stderr + if has_restart { "" } else { no_restart(name) }
+  }
 }
 
 test "the report, the plan and the exit code agree with the slow model" (seed: u64) with scenarios {
