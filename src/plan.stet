@@ -54,30 +54,43 @@ fn Step.name(self) -> Str {
 // `first` is a service to restart as early as it can be.
 pub fn remaining_steps(audit: Audit, first: Text? = none) -> List<Step> {
   spec lines = audit.watches.map(watch => watch.advisory)
+  spec usual = steps_for(lines, audit.machine)
   claim fixes_everything(result, lines, audit.machine)
   claim loads_no_old_copy(result, lines, audit.machine)
   claim has_no_needless_step(result, lines, audit.machine)
   claim result.is_empty() == every watch in audit.watches { watch.phase() == :fixed }
 
-  // Those four don't say how the plan is made, and this does.
+  // Those four don't say how the plan is made, and these do.
   claim follows_the_rules(result, lines, audit.machine)
+  claim if first is none { is_by_due_time(result) }
+  claim if first is some(service) {
+    is_first(service, result) and keeps_other_order(result, usual, service)
+  }
+
+  // Whichever service is put first, the plan has the same steps.
+  claim is_permutation(result, usual)
 
   var steps = steps_for(audit.watches.map(watch => watch.advisory), audit.machine)
   if first is some(service) { put_first(edit steps, service) }
+  proof reordering_keeps_the_rules(steps, usual, lines, audit.machine)
   proof rules_fix_everything(steps, lines, audit.machine)
   proof rules_load_no_old_copy(steps, lines, audit.machine)
   proof rules_leave_no_needless_step(steps, lines, audit.machine)
   prove every index, watch in audit.watches {
-    lines[index] == watch.advisory and (watch.phase() == :fixed or not steps.is_empty())
+    lines[index] == watch.advisory
+      and (watch.phase() == :fixed) == not has_old_copy(lines[index], audit.machine)
   } by {
     fixed_means_no_old_copy(audit, index)
   }
+
+  proof steps_mean_an_old_copy(steps, lines, audit.machine)
 
   steps
 }
 
 fn steps_for(advisories: [Advisory], machine: Machine) -> List<Step> {
   claim follows_the_rules(result, advisories, machine)
+  claim is_by_due_time(result)
 
   to_install = old_on_disk(advisories, machine)
   restarts = restarts_for(advisories, machine, to_install)
@@ -107,7 +120,8 @@ fn in_order(installations: [Installation], restarts: [Restart]) -> List<Step> {
   }
 
   claim has_no_repeats(result)
-  claim is_in_order(result)
+  claim is_by_due_time(result)
+  claim no_restart_is_early(result)
 
   // An installation is never due after a restart that waits for it, so this puts it first.
   var steps = installations.map(installation => Step.install(installation))
@@ -122,9 +136,27 @@ fn due_rank(due: Moment?) -> Int { due?.micros() else Int.max_value() }
 // The installations that the service's restart waits for move up with it, or it would load an old
 // copy.
 fn put_first(edit steps: List<Step>, service: Str) {
+  proved require has_no_repeats(steps) and no_restart_is_early(steps)
+
+  claim is_permutation(steps, old steps)
+  claim is_first(service, steps)
+  claim keeps_other_order(steps, old steps, service)
+  claim has_no_repeats(steps)
+  claim no_restart_is_early(steps)
+
   index = steps.find_where(step => step.restarts(service)) else return
   :restart(restart) = copy steps[index] else panic("only a restart restarts a service")
+  spec usual = steps
+  prove every step in usual { step.moves_up(service, usual) == (restart.rank_of(step) < 2) }
   steps.sort_by_int(step => restart.rank_of(step))
+  prove every j in 0..steps.size {
+    every i in 0..j {
+      restart.rank_of(steps[i]) < restart.rank_of(steps[j])
+        or appears_before(usual, steps[i], steps[j])
+    }
+  } by {
+    tied_items_kept_order(steps, usual, i, j, (a, b) => restart.rank_of(a) < restart.rank_of(b))
+  }
 }
 
 fn Restart.rank_of(self, step: Step) -> Int {

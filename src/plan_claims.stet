@@ -58,7 +58,7 @@ spec fn follows_the_rules(steps: [Step], advisories: [Advisory], machine: Machin
       }
     })
     and has_no_repeats(steps)
-    and is_in_order(steps)
+    and no_restart_is_early(steps)
 }
 
 spec fn needs_installing(library: Str, advisories: [Advisory], machine: Machine) -> Bool {
@@ -67,6 +67,10 @@ spec fn needs_installing(library: Str, advisories: [Advisory], machine: Machine)
 
 spec fn holds_old_copy(process: Process, advisories: [Advisory]) -> Bool {
   any line in advisories { line.is_old(process.copy_of(line.library)) }
+}
+
+spec fn has_old_copy(line: Advisory, machine: Machine) -> Bool {
+  line.is_old_on_disk(machine) or line.is_old_in_memory(machine)
 }
 
 spec fn is_used_by(service: Str, library: Str, machine: Machine) -> Bool {
@@ -171,14 +175,52 @@ spec fn has_no_repeats(steps: [Step]) -> Bool {
   }
 }
 
-// Due times never go backward, and no restart comes before an installation that it waits for.
-spec fn is_in_order(steps: [Step]) -> Bool {
+// Due times never go backward.
+spec fn is_by_due_time(steps: [Step]) -> Bool {
+  every j in 0..steps.size {
+    every i in 0..j { is_no_later(steps[i].due(), steps[j].due()) }
+  }
+}
+
+spec fn Step.waits_for(self, other: Step) -> Bool {
+  self is :restart(restart)
+    and other is :install(installation)
+    and restart.after.has(installation.library)
+}
+
+// No restart comes before an installation that it waits for.
+spec fn no_restart_is_early(steps: [Step]) -> Bool {
+  every j in 0..steps.size {
+    every i in 0..j { not steps[i].waits_for(steps[j]) }
+  }
+}
+
+// Nothing is ahead of the service's restart but what it waits for.
+spec fn is_first(service: Str, steps: [Step]) -> Bool {
   every j in 0..steps.size {
     every i in 0..j {
-      is_no_later(steps[i].due(), steps[j].due())
-        and not (steps[i] is :restart(restart)
-          and steps[j] is :install(installation)
-          and restart.after.has(installation.library))
+      if steps[j] is :restart(restart) and restart.service == service {
+        steps[j].waits_for(steps[i])
+      }
+    }
+  }
+}
+
+// It's the service's restart, or a step that that restart waits for.
+spec fn Step.moves_up(self, service: Str, usual: [Step]) -> Bool {
+  any step in usual {
+    step is :restart(restart)
+      and restart.service == service
+      and (step == self or step.waits_for(self))
+  }
+}
+
+// Two steps only change their order if one that moves up passes one that doesn't.
+spec fn keeps_other_order(steps: [Step], usual: [Step], service: Str) -> Bool {
+  every j in 0..steps.size {
+    every i in 0..j {
+      appears_before(usual, steps[i], steps[j])
+        or (steps[i].moves_up(service, usual) and not steps[j].moves_up(service, usual))
     }
   }
 }
@@ -215,6 +257,26 @@ proof fn only_an_installation_changes_the_disk(steps: [Step], machine: Machine, 
   if not steps.is_empty() {
     only_an_installation_changes_the_disk(steps[..steps.size - 1], machine, library)
   }
+}
+
+proof fn reordering_keeps_the_rules(
+  steps: [Step],
+  usual: [Step],
+  advisories: [Advisory],
+  machine: Machine,
+) {
+  require follows_the_rules(usual, advisories, machine) and is_permutation(steps, usual)
+  require has_no_repeats(steps) and no_restart_is_early(steps)
+
+  claim follows_the_rules(steps, advisories, machine)
+}
+
+proof fn steps_mean_an_old_copy(steps: [Step], advisories: [Advisory], machine: Machine) {
+  require follows_the_rules(steps, advisories, machine)
+
+  claim steps.is_empty() == every line in advisories { not has_old_copy(line, machine) }
+
+  if steps.first() is some(:restart(restart)) { prove restart.processes.has(restart.processes[0]) }
 }
 
 proof fn rules_fix_everything(steps: [Step], advisories: [Advisory], machine: Machine) {
