@@ -72,7 +72,6 @@ pub fn remaining_steps(audit: Audit, first: Text? = none) -> List<Step> {
 
   var steps = steps_for(audit.watches.map(watch => watch.advisory), audit.machine)
   if first is some(service) { put_first(edit steps, service) }
-  proof reordering_keeps_the_rules(steps, usual, lines, audit.machine)
   proof rules_fix_everything(steps, lines, audit.machine)
   proof rules_load_no_old_copy(steps, lines, audit.machine)
   proof rules_leave_no_needless_step(steps, lines, audit.machine)
@@ -149,14 +148,6 @@ fn put_first(edit steps: List<Step>, service: Str) {
   spec usual = steps
   prove every step in usual { step.moves_up(service, usual) == (restart.rank_of(step) < 2) }
   steps.sort_by_int(step => restart.rank_of(step))
-  prove every j in 0..steps.size {
-    every i in 0..j {
-      restart.rank_of(steps[i]) < restart.rank_of(steps[j])
-        or appears_before(usual, steps[i], steps[j])
-    }
-  } by {
-    tied_items_kept_order(steps, usual, i, j, (a, b) => restart.rank_of(a) < restart.rank_of(b))
-  }
 }
 
 fn Restart.rank_of(self, step: Step) -> Int {

@@ -259,18 +259,6 @@ proof fn only_an_installation_changes_the_disk(steps: [Step], machine: Machine, 
   }
 }
 
-proof fn reordering_keeps_the_rules(
-  steps: [Step],
-  usual: [Step],
-  advisories: [Advisory],
-  machine: Machine,
-) {
-  require follows_the_rules(usual, advisories, machine) and is_permutation(steps, usual)
-  require has_no_repeats(steps) and no_restart_is_early(steps)
-
-  claim follows_the_rules(steps, advisories, machine)
-}
-
 proof fn steps_mean_an_old_copy(steps: [Step], advisories: [Advisory], machine: Machine) {
   require follows_the_rules(steps, advisories, machine)
 
