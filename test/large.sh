@@ -47,3 +47,13 @@ test "$code" = 1
 grep -q ': 100,001 steps, 100,001 late$' out
 grep -q '^1. Install ssl 3 or later$' out
 grep -q '^100001. Restart s99999$' out
+
+# The last of them is put first, and only its installation stays ahead of it.
+code=0
+"$PROGRAM" "$@" --first s99999 > out || code=$?
+test "$code" = 1
+grep -q ': 100,001 steps, 100,001 late$' out
+grep -q '^1. Install ssl 3 or later$' out
+grep -q '^2. Restart s99999$' out
+grep -q '^3. Restart s1$' out
+grep -q '^100001. Restart s99998$' out
