@@ -60,6 +60,13 @@ Every advisory counts, even one that's published after the report's time. An emp
 
 The plan only knows of the libraries that a service's running processes have loaded, and not of one that only a helper that has since exited uses.
 
+### Putting one service first
+`--first SERVICE` prints the plan, with or without `--plan`, and moves that service's restart up to the front, even ahead of steps that are due sooner or are late. The steps that it passes keep their order, and all are numbered from 1 in the new order. Each reads as it did, and the heading and the exit code are the same.
+
+**If the restart has an `After` line, it isn't step 1.** Those installations move up with it, in their usual order, and it comes straight after them. Any earlier, it would load an old copy again.
+
+Spell SERVICE exactly as the report does, so one that was never named goes by its program's name. If the plan has no restart for it, the plan is in its usual order, and a warning says so. A library of that name is no match. Giving `--first` twice, or with no name, is refused with exit 2.
+
 ## Exit codes and warnings
 | Code | Meaning |
 |-|-|
@@ -71,6 +78,7 @@ The plan only knows of the libraries that a service's running processes have loa
 
 Doubts about the inputs, such as a missing record or a misspelled library, are warnings on standard error, and never change the report. Every warning leaves doubt except these, which are still printed:
 - The two that say that an unknown version counts as old.
+- The one that says that the plan has no restart for `--first`'s service.
 - One about a process's start, fork, reload or exit, or about a fix that comes before the process logs begin, if a reboot is replayed after that record. A reboot after `--at` settles nothing.
 
 ## Inputs
@@ -125,7 +133,8 @@ These are proved for any records and advisories, once they've been read. They ta
 - Doing the steps in order leaves no old copy, on disk or in a process, and no restart loads one. Leaving out any one step would leave an old copy.
 - It's empty exactly when every advisory reads as fixed. No library or service has two steps.
 - An installation asks for the highest fix of its lines. A restart has just its service's holdouts, and just the right libraries for `After` and `Missing`.
-- Each step is due as described above, and is late just after that time, by the time since. The steps are in order of due time, with `none` last.
+- Each step is due as described above, and is late just after that time, by the time since. Without `--first`, the steps are in order of due time, with `none` last.
+- With `--first`, the plan has the same steps, and the rest of this list still holds. Just the installations that the service's restart waits for are ahead of it. They and the restart keep their order, and so do the other steps. If there's no such restart, nothing moves.
 
 **The exit code,** once the options are accepted
 - It's 2, with no report, if a file can't be read, a line or a dpkg.log is refused, or there are no advisories. The only other causes of a 2 are process logs with no records, and a fork or a reload by a process that isn't running.
@@ -137,10 +146,10 @@ The proofs stop here, and the rest is only tested:
 - **Reading:** turning lines into records and deadlines into due times, deciding which lines and logs to refuse, and handing each file's records to the merge. Rule 7 of NOTES.md rests on these tests, and so does noticing that a dpkg.log has no `status` line.
 - **The order of versions.** The proofs use the program's own order. That it's Debian's is only tested.
 - **Printing:** writing out times, waits and counts, the other cells of the rows, each advisory's heading, and putting the rows together into the report. Also `--copies`.
-- **The plan's details:** each step's `Advisories`, the spelling of its version, that its lists are sorted and have no repeats, the order of tied steps where neither waits for the other, and printing the steps and their heading. Also that deadlines leave the report alone.
+- **The plan's details:** each step's `Advisories`, the spelling of its version, that its lists are sorted and have no repeats, the order of tied steps where neither waits for the other, and printing the steps and their heading. Also that deadlines leave the report alone, that `--first`'s name is handed to the plan, and that it leaves the replay and its warnings alone, and so the exit code.
 - **The warnings:** when each is given, what it says, how the replay marks it, and that it leaves the report alone.
 - **That the command finishes.** The proofs are about runs that don't crash. Indexes and counts are checked at run time, and so is that the replay's clock never goes backward.
 
-The tests compare the whole report, the whole plan and the exit code with a slow model. Its made-up logs cover two libraries, are unsorted, split over files and full of ties, and are run with and without `--at`. It also makes up patched machines, where doubt alone decides between 0 and 4. Another test replays the steps of made-up machines' plans, whole and with each one left out.
+The tests compare the whole report, the whole plan and the exit code with a slow model. Its made-up logs cover two libraries, are unsorted, split over files and full of ties, and are run with and without `--at`, and with each service put first. It also makes up patched machines, where doubt alone decides between 0 and 4. Another test replays the steps of made-up machines' plans, whole, with each one left out and with each service put first.
 
-The logs are held in memory. A million records against 100 advisories took about 6 seconds and 170 MB. Each record visits every advisory, so against 3,000 they took about two minutes. `--plan` takes about as long as the report.
+The logs are held in memory. A million records against 100 advisories took about 6 seconds and 170 MB. Each record visits every advisory, so against 3,000 they took about two minutes. `--plan` and `--first` take about as long as the report.
