@@ -126,27 +126,31 @@ These are proved for any records and advisories, once they've been read. They ta
 - A row is made for every holdout, and for every service that ever held an old copy.
 
 **The waits**
-- They begin at zero, and only time adds to them. Every advisory gets all the time between records, in the wait that's described above and in no other.
+- They begin at zero, and only time adds to them. The wait for installation is all the time since publication with an old copy on disk. The wait for a restart is all the time with an old copy in a process and none on disk.
 - A service's wait is all the time in which the copy on disk wasn't old and one of its own processes held an old one. It lies between zero and its advisory's wait for a restart.
 
-**The plan,** if an installation puts the named version on disk, and a restart ends the listed processes and loads its service's libraries afresh
+**The plan**
+
+These assume that an installation puts the named version on disk, and that a restart ends the listed processes and loads just the libraries that the service's running processes have loaded.
 - Doing the steps in order leaves no old copy, on disk or in a process, and no restart loads one. Leaving out any one step would leave an old copy.
 - It's empty exactly when every advisory reads as fixed. No library or service has two steps.
-- An installation asks for the highest fix of its lines. A restart has just its service's holdouts, and just the right libraries for `After` and `Missing`.
-- Each step is due as described above, and is late just after that time, by the time since. Without `--first`, the steps are in order of due time, with `none` last.
-- With `--first`, the plan has the same steps, and the rest of this list still holds. Just the installations that the service's restart waits for are ahead of it. They and the restart keep their order, and so do the other steps. If there's no such restart, nothing moves.
+- An installation asks for the highest fix of its lines. A restart lists just its service's holdouts. Of the service's libraries, `After` has just those that are old on disk, and `Missing` just those that are removed.
+- Each step is due as described above, and is late once that time has passed, by the time since then. Without `--first`, the steps are in order of due time, with `none` last.
+- With `--first`, the plan has the same steps, and the rules above still hold. The installations in the restart's `After` come first, then the restart, and then the other steps. Both groups keep their usual order. If the service has no restart, nothing moves.
 
 **The exit code,** once the options are accepted
 - It's 2, with no report, if a file can't be read, a line or a dpkg.log is refused, or there are no advisories. The only other causes of a 2 are process logs with no records, and a fork or a reload by a process that isn't running.
 - Otherwise it's 3 if writing the report fails, and 1 if any advisory has an old copy left, on disk or in a process. If none has, it's 4 if a warning that's marked as leaving doubt was printed, and 0 if none was.
 - The warnings that the replay ends with are all printed, and so are those found about spellings, epochs and cut files. Those three kinds always leave doubt.
-- Replaying a reboot settles just the earlier warnings that are marked as waiting for one, and replaying any other record settles none. If no reboot is replayed, no warning is settled.
+- Only a reboot, up to the report's time, ends a warning's doubt. It does so for just the earlier warnings that are marked as lasting until a reboot.
 
 The proofs stop here, and the rest is only tested:
-- **Reading:** turning lines into records and deadlines into due times, deciding which lines and logs to refuse, and handing each file's records to the merge. Rule 7 of NOTES.md rests on these tests, and so does noticing that a dpkg.log has no `status` line.
+- **Reading:** turning lines into records, advisories, due times and each program's libraries, working out from a dpkg.log what was on disk and when, and joining a log's files. Also which lines and logs are refused, and that a bad line is never skipped.
 - **The order of versions.** The proofs use the program's own order. That it's Debian's is only tested.
+- **Which libraries are a service's,** which `After`, `Missing` and "no restart loads an old copy" rest on. It's proved that each one that its processes hold a copy of is counted. It's only tested that one they loaded while it was removed is counted too, and that no others are.
 - **Printing:** writing out times, waits and counts, the other cells of the rows, each advisory's heading, and putting the rows together into the report. Also `--copies`.
-- **The plan's details:** each step's `Advisories`, the spelling of its version, that its lists are sorted and have no repeats, the order of tied steps where neither waits for the other, and printing the steps and their heading. Also that deadlines leave the report alone, that `--first`'s name is handed to the plan, and that it leaves the replay and its warnings alone, and so the exit code.
+- **The plan's details:** each step's `Advisories`, the spelling of its version, that its lists are sorted and have no repeats, the order of tied steps where neither waits for the other, and printing the steps and their heading.
+- **The plan's options:** that `--first` hands the name you gave to the plan, that neither it nor `--plan` changes the exit code, and that deadlines leave the report alone.
 - **The warnings:** when each is given, what it says, how the replay marks it, and that it leaves the report alone.
 - **That the command finishes.** The proofs are about runs that don't crash. Indexes and counts are checked at run time, and so is that the replay's clock never goes backward.
 
