@@ -1,7 +1,7 @@
 # Notes
 
 ## Open questions about the spec
-- Should `--first` ever put a restart ahead of an installation that it waits for? The ticket says that the restart moves to the front, but there it would load the old copy again, which breaks rule 11. So the installations in its `After` move up with it, in their usual order, and it comes straight after them. It's step 1 whenever it has no `After`.
+None.
 
 ## Rules that must always hold
 1. Installing, rolling back or removing a library never changes the copy that a running process holds.
@@ -19,6 +19,7 @@
 13. A deadline that's accepted changes neither the ordinary report nor the exit code, and `--plan` changes no warning, refusal or exit code.
 14. The plan has the same steps with `--first` as without it. Only their order and numbers may differ.
 15. Which service is put first never changes the exit code.
+16. A restart never goes ahead of an installation that it waits for, even with `--first`.
 
 ## Other rules
 - One run covers one machine, with the formats and the order of versions that README.md gives. It's meant for hundreds of advisories, and not a distribution's whole list.
