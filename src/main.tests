@@ -1093,3 +1093,75 @@ test "--first is refused if it's given twice, or with no name" with scenarios {
     expect run.exit_code == 2 and run.stdout == "" and run.stderr.starts_with("holdouts: --first")
   })
 }
+
+// libssl3 was renamed, and only nginx is still listed with the old name.
+fn half_renamed(process_log: Str) -> Inputs {
+  Inputs {
+    advisories: "ADV-1 2026-03-02T00:00:00Z libssl3t64 3.0.14-1\n",
+    programs: "nginx libssl3\npostfix libssl3t64\n",
+    packages: """
+      2026-02-01T00:00:00Z install libssl3 3.0.9-1
+      2026-02-20T00:00:00Z remove libssl3
+      2026-02-20T00:00:00Z install libssl3t64 3.0.9-2
+      2026-03-03T00:00:00Z upgrade libssl3t64 3.0.14-1
+
+      """,
+    processes: process_log,
+  }
+}
+
+fn half_renamed_report(as_of: Str) -> Text {
+  """
+    Fixed as of {as_of}: 1 of 1 advisory
+
+    ADV-1 (libssl3t64): fixed
+      Published              2026-03-02T00:00:00Z
+      Fixed in               3.0.14-1
+      On disk                3.0.14-1
+      Wait for installation  1d
+      Wait for a restart     0s
+
+      WHEN                  EVENT               RESULT
+      2026-03-03T00:00:00Z  3.0.14-1 installed  fixed
+
+    """
+}
+
+fn maybe_renamed(pid: Int, library: Str) -> Text {
+  "holdouts: warning: running process {pid} has loaded {library}, which is logged as removed, "
+    + "so check whether it was renamed\n"
+}
+
+test "a half-finished rename gives 4, if a process started after it" with scenarios {
+  machine = half_renamed("2026-03-01T08:00:00Z reboot\n2026-03-01T08:00:01Z start 400 nginx web\n")
+  with_example(() => {
+    expect machine.run() == CommandResult {
+      exit_code: 4,
+      stdout: half_renamed_report("2026-03-03T00:00:00Z"),
+      stderr: maybe_renamed(400, "libssl3"),
+    }
+  })
+}
+
+test "a half-finished rename gives 4 until a process from before it has ended" with scenarios {
+  var machine = half_renamed("""
+    2026-02-10T08:00:00Z reboot
+    2026-02-10T08:00:01Z start 400 nginx web
+    2026-03-04T00:00:00Z start 420 postfix mail
+
+    """)
+  in_doubt = CommandResult {
+    exit_code: 4,
+    stdout: half_renamed_report("2026-03-04T00:00:00Z"),
+    stderr: maybe_renamed(400, "libssl3"),
+  }
+
+  with_example(() => {
+    expect machine.run() == in_doubt
+
+    machine.processes += "2026-03-05T00:00:00Z exit 400\n"
+    expect machine.run()
+      == CommandResult { exit_code: 0, stdout: half_renamed_report("2026-03-05T00:00:00Z") }
+    expect machine.run("--at 2026-03-04T00:00:00Z") == in_doubt
+  })
+}
