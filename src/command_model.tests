@@ -59,8 +59,8 @@ pub fn Case.random(edit rng: random.Rng) -> Case {
 }
 
 // Random logs nearly always leave an old copy, and are out of order. These are short and mostly in
-// order, and end with every library fixed and every process replaced, so that doubt decides the
-// code.
+// order, and end with every library fixed or removed and every process replaced, so that doubt
+// decides the code.
 pub fn Case.random_patched(edit rng: random.Rng) -> Case {
   var case = Case.random(edit rng)
   case.entries = case.entries.last_items(rng.below(8) + 1)
@@ -79,6 +79,14 @@ pub fn Case.random_patched(edit rng: random.Rng) -> Case {
 
   if rng.below(3) == 0 { case.add(:processes2, few(edit rng) * 4, :boot) }
   for pid in 1..=3 { case.add(:processes2, last_hour + 2, :run_shell(pid)) }
+  if rng.below(3) == 0 {
+    case.add(:processes2, last_hour + 2, :run_server(few(edit rng), none))
+  }
+
+  if rng.below(3) == 0 {
+    case.add(:packages2, last_hour + 3, :remove(pick(edit rng, Library.all)))
+  }
+
   case.until = if rng.below(2) == 0 { none } else { last_hour + rng.below(5) }
   if rng.below(8) > 0 { case.put_in_order() }
   case
@@ -166,13 +174,22 @@ pub fn Case.remove_refused_entry(edit self) -> Text? {
 pub fn Case.exit_code(self) -> u8 {
   (history, _) = @history()
   if not @flaws.all(flaw => flaw.is_fixed(history)) { return 1 }
-  if @has_doubtful_files() { return 4 }
+  if @has_doubtful_files() or not @loaded_but_removed().is_empty() { return 4 }
   for index, step in reverse history {
     if step is :boot { break }
     if @is_doubtful_step(history[..index], step) { return 4 }
   }
 
   0
+}
+
+// Each library that's removed at the report's time, with the lowest running process that has
+// loaded it, if any has.
+pub fn Case.loaded_but_removed(self) -> List<(Library, Int)> {
+  (history, _) = @history()
+  Library.all.filter(library => on_disk(history, library) == model.no_copy).filter_map(library => {
+    (library, try [1, 2, 3].first_where(pid => running(history, pid, library)?.has_loaded == true))
+  })
 }
 
 // The hours of these logs' records, in the order in which they're read.

@@ -31,6 +31,13 @@ pub fn Disk.copy_of(self, library: Str) -> LibraryCopy { @copies.get(library) el
 
 pub data Machine { disk: Disk = Disk {}, processes: Map<Pid, Process> = Map() }
 
+// Whether it was loaded before or after its removal, it may live on under another name.
+pub spec fn Machine.has_loaded_removed_library(self) -> Bool {
+  any _, process in @processes {
+    any library, _ in process.copies { @disk.copy_of(library) is :absent }
+  }
+}
+
 // A process that isn't running forked or reloaded, so there's no telling what it holds.
 pub data NotRunning { pid: Pid }
 
@@ -87,6 +94,20 @@ pub fn Machine.apply(edit self, at: Moment, event: Event) {
     }
   }
 
+  // A process has loaded just what its start and its reloads name, even if it got no copy.
+  claim if event is :start(pid, program, _) {
+    every library: Text {
+      @processes[pid].copies.has(library) == program.libraries.has(library)
+    }
+  }
+
+  claim if succeeds and event is :reload(pid, libraries) {
+    every library: Text {
+      @processes[pid].copies.has(library)
+        == (libraries.has(library) or (old @processes)[pid].copies.has(library))
+    }
+  }
+
   // A reload never moves a process to another service.
   claim if succeeds and event is :reload(pid, _) {
     @processes[pid].has_role_of((old @processes)[pid])
@@ -138,6 +159,10 @@ fn Process.load(edit self, libraries: [Text], disk: Disk) {
     invariant every name: Text {
       @copy_of(name)
         == if libraries[..index].has(name) { disk.copy_of(name) } else { (old self).copy_of(name) }
+    }
+
+    invariant every name: Text {
+      @copies.has(name) == (libraries[..index].has(name) or (old @copies).has(name))
     }
 
     @copies[library] = disk.copy_of(library)

@@ -174,6 +174,11 @@ fn main() -> u8 {
       }
   }
 
+  // Nobody gets a 0 while a running process has loaded a library that's logged as removed.
+  claim every replay_files(_) returned findings {
+    if findings.audit.machine.has_loaded_removed_library() { result != 0 }
+  }
+
   // Every warning is printed, and nobody gets a 0 after one that leaves doubt, or a 4 without one.
   claim after replay_files(_) returned findings { print_warnings(findings.warnings) called }
   claim every print_warnings(warnings) returned _ {

@@ -293,6 +293,8 @@ fn expect_as_modeled(edit case: Case) {
   expect plain_lines(run.stdout) == case.report()
   expect run.exit_code == case.exit_code()
   if run.exit_code == 4 { expect run.stderr.starts_with("holdouts: warning: ") }
+  expect run.stderr.lines().filter(line => line.contains("renamed")).map(line => "{line}\n")
+    == case.loaded_but_removed().map(((library, pid)) => maybe_renamed(pid, library.name))
 
   planned = run_command("{command} --plan")
   expect plain_lines(planned.stdout) == case.plan()
