@@ -20,6 +20,7 @@ None.
 14. The plan has the same steps with `--first` as without it. Only their order and numbers may differ.
 15. Which service is put first never changes the exit code.
 16. A restart never goes ahead of an installation that it waits for, even with `--first`.
+17. The exit code is never 0 while a running process has loaded a library that's logged as removed.
 
 ## Other rules
 - One run covers one machine, with the formats and the order of versions that README.md gives. It's meant for hundreds of advisories, and not a distribution's whole list.
@@ -31,6 +32,7 @@ None.
 - A start that names no service keeps the one that was named for that process or inherited by it. If none was, the service is the program's name.
 - A report lists each service that ever held an old copy. While the copy on disk is old, none of them is called fixed.
 - Removing a library ends the wait for installation, as a fix would. A process that loads it while it's removed holds no copy of it. If an advisory is about it, the first such start or reload gets a warning, and so does the first after each reboot.
+- A process has loaded the libraries that `--copies` lists for it, even as `none`, so a child counts for its parent's, until it starts a new program. The warnings that a removed library may have been renamed are sorted by library, and come after those about single records.
 - An advisory may have a line for each of several libraries, and each line is reported and counted by itself. Two lines for the same library are refused.
 - An advisory that's published after the report's time is still reported, with no wait for installation yet.
 - A program that has several lines uses the libraries of all of them. A reload may name a library that isn't among them.

@@ -104,7 +104,9 @@ Versions are ordered as Debian orders them, so `1.0~rc1` < `1.0` < `1.0-1` < `1.
 
 Begin the package log with a line for each library that was already there, and a `remove` for any advisory's library that wasn't. Otherwise its version is unknown and counts as old. Begin the process log before the fixes were installed: at a reboot, or with a `start` for each process that was already running, at the time that it loaded its libraries. A process that the logs never mention can't be reported. If the fix is a library's first package record, no warning says that the process logs begin after it. The exit code can then be 0, though a process from before both logs may hold the old copy.
 
-If a package is renamed, as `libssl3` was to `libssl3t64`, give the new name in the advisories and the programs too. Under the old name it's just removed, and a process that then loads it holds no copy, with a warning.
+If a package is renamed, as `libssl3` was to `libssl3t64`, give the new name in the advisories and the programs too. The logs can't show a rename, so under the old name it's just removed, and a process that then loads it holds no copy.
+- **What's noticed.** A library that's logged as removed at the report's time gets one warning if a process that's running then has loaded it, before or after the removal, and with or without an advisory. It names the lowest such process id and leaves doubt, even if the library really is gone. If an advisory is about a removed library, the first start or reload that loads it in each boot gets a warning too.
+- **What isn't.** The two names are never linked. A process that's listed with the old name is no holdout of the new name's advisory, and adds nothing to its waits or to the plan for it. Once such processes have ended, or while none has started, nothing warns that their program has the old name. Nor does anything if the old name is never logged as removed, as when it stays installed as an empty package.
 
 A package log may also be a `dpkg.log`. Give it whole, since only its `status` lines change what's on disk. A file with one of dpkg's `install`, `upgrade`, `remove`, `purge` or `disappear` lines and no `status` line is refused, but one that has lost only some of its `status` lines isn't noticed. dpkg's times are local, so add the machine's zone, as in `--zone Europe/Berlin`. Its names include the architecture, as in `libssl3:amd64`.
 
@@ -115,6 +117,7 @@ These are proved for any records and advisories, once they've been read. They ta
 - The logs are merged by time. In a tie, package changes come first and each log keeps its order. Each record up to the report's time is applied once, and no later one is.
 - A package change never changes a running process. Nor does anything that another process does, apart from a fork that reuses its id.
 - A forked child gets its parent's copies, program and service. A new program gets what's on disk, and a reload replaces just the copies that it names.
+- A process has loaded just the libraries that its start and its reloads name, or that its parent had at the fork, even if it got no copy of one.
 - After a start, a process is in the service that the start names, or else the one that was already named for it, or else goes by its program's name. A reload never changes its service.
 - An exit ends its process, and a reboot ends them all.
 
@@ -141,13 +144,13 @@ These assume that an installation puts the named version on disk, and that a res
 **The exit code,** once the options are accepted
 - It's 2, with no report, if a file can't be read, a line or a dpkg.log is refused, or there are no advisories. The only other causes of a 2 are process logs with no records, and a fork or a reload by a process that isn't running.
 - Otherwise it's 3 if writing the report fails, and 1 if any advisory has an old copy left, on disk or in a process. If none has, it's 4 if a warning that's marked as leaving doubt was printed, and 0 if none was.
-- The warnings that the replay ends with are all printed, and so are those found about spellings, epochs and cut files. Those three kinds always leave doubt.
+- It's never 0 while a running process has loaded a library that's logged as removed, as of the report's time.
+- The warnings that the replay ends with are all printed, and so are those found about spellings, epochs, renames and cut files. Those four kinds always leave doubt.
 - Only a reboot, up to the report's time, ends a warning's doubt. It does so for just the earlier warnings that are marked as lasting until a reboot.
 
 The proofs stop here, and the rest is only tested:
 - **Reading:** turning lines into records, advisories, due times and each program's libraries, working out from a dpkg.log what was on disk and when, and joining a log's files. Also which lines and logs are refused, and that a bad line is never skipped.
 - **The order of versions.** The proofs use the program's own order. That it's Debian's is only tested.
-- **Which libraries are a service's,** which `After`, `Missing` and "no restart loads an old copy" rest on. It's proved that each one that its processes hold a copy of is counted. It's only tested that one they loaded while it was removed is counted too, and that no others are.
 - **Printing:** writing out times, waits and counts, the other cells of the rows, each advisory's heading, and putting the rows together into the report. Also `--copies`.
 - **The plan's details:** each step's `Advisories`, the spelling of its version, that its lists are sorted and have no repeats, the order of tied steps where neither waits for the other, and printing the steps and their heading.
 - **The plan's options:** that `--first` hands the name you gave to the plan, that neither it nor `--plan` changes the exit code, and that deadlines leave the report alone.

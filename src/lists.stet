@@ -1,8 +1,9 @@
 // Reads the two inputs that aren't logs: the programs and the advisories.
 import time
 import ./advisory { Advisory }
-import ./events { Program }
+import ./events { Pid, Program }
 import ./input { Mistake, Source, read_time, read_version }
+import ./machine { Machine }
 import ./version { written_epoch }
 import ./warning { Warning }
 
@@ -92,6 +93,29 @@ pub fn spelling_warnings(
   }
 
   texts.map(text => Warning { text, doubt: :lasting })
+}
+
+// The logs can't show a rename, so any removed library may live on, and be old, under another name.
+pub fn rename_warnings(machine: Machine) -> List<Warning> {
+  claim result.is_empty() == not machine.has_loaded_removed_library()
+  claim every warning in result { warning.doubt == :lasting }
+
+  var lowest_pids = Map<Text, Pid>()
+  for pid, process in machine.processes {
+    invariant lowest_pids.is_empty() == every done, other in machine.processes {
+      _rest.has(done) or not other.has_loaded_removed_library(machine.disk)
+    }
+
+    for library in process.removed_libraries(machine.disk) {
+      lowest_pids[library] = min(pid, lowest_pids.get(library) else pid)
+    }
+  }
+
+  lowest_pids.keys().sorted().map(library => Warning {
+    text: "running process {lowest_pids[library]} has loaded {library}, which is logged as removed, "
+      + "so check whether it was renamed",
+    doubt: :lasting,
+  })
 }
 
 // Any version with an epoch above 0 comes after a fix with none, however old it is.

@@ -33,9 +33,17 @@ pub data Machine { disk: Disk = Disk {}, processes: Map<Pid, Process> = Map() }
 
 // Whether it was loaded before or after its removal, it may live on under another name.
 pub spec fn Machine.has_loaded_removed_library(self) -> Bool {
-  any _, process in @processes {
-    any library, _ in process.copies { @disk.copy_of(library) is :absent }
-  }
+  any _, process in @processes { process.has_loaded_removed_library(@disk) }
+}
+
+pub spec fn Process.has_loaded_removed_library(self, disk: Disk) -> Bool {
+  any library, _ in @copies { disk.copy_of(library) is :absent }
+}
+
+pub fn Process.removed_libraries(self, disk: Disk) -> List<Text> {
+  claim result.is_empty() == not @has_loaded_removed_library(disk)
+
+  @copies.keys().filter(library => disk.copy_of(library) is :absent)
 }
 
 // A process that isn't running forked or reloaded, so there's no telling what it holds.

@@ -88,6 +88,11 @@ fn replay_files(options: Options) -> Findings {
       and has_every_cut(result.warnings)
       and every lists.spelling_warnings(_, _, _) returned found { is_among(found, result) }
       and every lists.epoch_warnings(_, _) returned found { is_among(found, result) }
+      and every lists.rename_warnings(_) returned found { is_among(found, result) }
+  }
+
+  claim if succeeds and result.audit.machine.has_loaded_removed_library() {
+    result.warnings.any(warning => warning.leaves_doubt())
   }
 
   // Good input isn't refused: a file or a line is at fault, or else an input is empty.
@@ -127,9 +132,13 @@ fn replay_files(options: Options) -> Findings {
 
   logged = Set<Text>.of(packages.filter_map(record => record.event.library()))
   replay = Replay(advisories, packages, processes, options.at)
+  spec is_maybe_renamed = replay.audit.machine.has_loaded_removed_library()
   warnings += lists.spelling_warnings(advisories, programs, logged)
     + lists.epoch_warnings(advisories, with_epoch)
     + replay.warnings
+    + lists.rename_warnings(replay.audit.machine)
+  prove if is_maybe_renamed { warnings.last() is some(last) and last.leaves_doubt() }
+
   Findings { audit: replay.audit, warnings }
 }
 

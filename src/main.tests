@@ -154,7 +154,8 @@ test "a start is warned of for the rest of the second in which its library chang
     ("10:00:00Z upgrade ssl 2", ""),
     (
       "10:00:00Z remove ssl",
-      "holdouts: warning: processes:2: process 1 loads ssl while it's logged as removed, and is taken to hold no copy\n",
+      "holdouts: warning: processes:2: process 1 loads ssl while it's logged as removed, and is taken to hold no copy\n"
+        + maybe_renamed(1, "ssl"),
     ),
   )
   changes: List<Str> = ["08:00:00Z install ssl 1", change]
@@ -536,6 +537,7 @@ test "a start after its library was renamed gives 4" with scenarios {
     expect run.stderr.lines() == [
       "holdouts: warning: processes:2: process 300 loads ssl while it's logged as removed, and is taken to hold no copy",
       "holdouts: warning: processes:4: process 400 loads ssl while it's logged as removed, and is taken to hold no copy",
+      maybe_renamed(400, "ssl").trim_end(),
     ]
   })
 }
