@@ -1169,3 +1169,62 @@ test "a half-finished rename gives 4 until a process from before it has ended" w
     expect machine.run("--at 2026-03-04T00:00:00Z") == in_doubt
   })
 }
+
+// The report on nginx, which started while a rollback was half-installed.
+fn rollback_report(started: Str, rolled_back: Str, patched: Str) -> Text {
+  """
+    Fixed as of {patched}: 0 of 1 advisory
+
+    ADV-1 (libssl3:amd64): patched but still running
+      Published              2026-03-02T00:00:00Z
+      Fixed in               3.0.14-1
+      On disk                3.0.14-1
+      Wait for installation  1d
+      Wait for a restart     0s so far
+
+      WHEN                  EVENT               RESULT
+      2026-03-01T00:00:00Z  3.0.14-1 installed  fixed
+      {rolled_back}  3.0.9-1 installed   fix not installed
+      {patched}  3.0.14-1 installed  patched but still running
+
+      SERVICE  WAIT FOR A RESTART  STATE
+      web      0s so far           old copy in 1 process
+
+      HOLDOUT  SERVICE  PROGRAM  STARTED               HOLDS
+      400      web      nginx    {started}  3.0.9-1
+
+    """
+}
+
+test "a dpkg.log that's split in the middle of a rollback still shows its holdout" with scenarios {
+  machine = Inputs {
+    advisories: "ADV-1 2026-03-02T00:00:00Z libssl3:amd64 3.0.14-1\n",
+    programs: "nginx libssl3:amd64\n",
+    packages: """
+      2026-03-01 00:00:00 status installed libssl3:amd64 3.0.14-1
+      2026-03-03 10:00:00 upgrade libssl3:amd64 3.0.14-1 3.0.9-1
+
+      """,
+    processes: "2026-03-01T08:00:00Z reboot\n2026-03-03T10:00:02Z start 400 nginx web\n",
+  }
+
+  with_example(() => {
+    write_file(
+      "dpkg.log",
+      """
+        2026-03-03 10:00:00 status half-installed libssl3:amd64 3.0.14-1
+        2026-03-03 10:00:04 status unpacked libssl3:amd64 3.0.9-1
+        2026-03-04 10:00:00 status installed libssl3:amd64 3.0.14-1
+
+        """,
+    )
+    expect machine.run("--packages dpkg.log --zone UTC") == CommandResult {
+      exit_code: 1,
+      stdout: rollback_report(
+        started: "2026-03-03T10:00:02Z",
+        rolled_back: "2026-03-03T10:00:00Z",
+        patched: "2026-03-04T10:00:00Z",
+      ),
+    }
+  })
+}
