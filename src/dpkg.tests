@@ -1,4 +1,5 @@
 import tzdata
+import ./dpkg_model { Outcome, Release, lines_of_jobs }
 import ./logs
 import ./samples { hour, install_ssl, refusal, source_of }
 
@@ -70,55 +71,19 @@ test "a bad line is refused" {
   expect refusal(() => read_in_berlin(line)) == "in:1: {reason}"
 }
 
-type Release = Int where 1 <= it <= 3
-type Outcome = works | fails_before_files | fails_after_files
-
-// A line of dpkg.log without its time, and the versions that a program could load after it.
-type Stage = (Text, List<Release>)
-
-// What dpkg logs as it goes from one version to another, where none is no version at all.
-fn lines_of_job(from: Release?, to: Release?, outcome: Outcome) -> List<Stage> {
-  (had, wanted) = (versions([from]), versions([to]))
-  action = if from is none { "install" } else if to is none { "remove" } else { "upgrade" }
-  var lines: List<Stage> = [("{action} ssl {spelled(from)} {spelled(to)}", had)]
-  if from is some(version) { lines.push(("status half-configured ssl {version}", had)) }
-  if outcome != :fails_before_files {
-    lines.push(("status half-installed ssl {spelled(from else to)}", had + wanted))
-  }
-
-  if outcome == :works and to is some(version) {
-    lines.push(("status unpacked ssl {version}", wanted))
-    lines.push(("configure ssl {version} <none>", wanted))
-  }
-
-  left = if outcome == :works { to } else { from }
-  state = if left is none { "not-installed" } else { "installed" }
-  lines.push(("status {state} ssl {spelled(left)}", versions([left])))
-  lines
-}
-
-fn versions(releases: [Release?]) -> List<Release> { releases.filter_map(release => release) }
-
-fn spelled(release: Release?) -> Text { release.map(number => "{number}") else "<none>" }
-
 test "after each line, the version on disk is the oldest that a program could load" (
   jobs: [(Release?, Outcome); 5],
 ) {
-  var log = "1970-01-01 02:00:00 status not-installed ssl <none>\n", installed: Release? = none
-  for (to, outcome) in jobs {
-    if installed is none and to is none { continue }
-    for (line, loadable) in lines_of_job(installed, to, outcome) {
-      log.add("1970-01-01 02:00:00 {line}\n")
-      expected = if loadable.min() is some(oldest) {
-        install_ssl("{oldest}")
-      } else {
-        Event.remove("ssl")
-      }
-
-      expect read_in_berlin(log).last()?.1 == expected
+  var log = ""
+  for (line, loadable) in lines_of_jobs(jobs) {
+    log.add("1970-01-01 02:00:00 {line}\n")
+    expected = if loadable.min() is some(oldest) {
+      install_ssl("{oldest}")
+    } else {
+      Event.remove("ssl")
     }
 
-    if outcome == :works { installed = to }
+    expect read_in_berlin(log).last()?.1 == expected
   }
 }
 

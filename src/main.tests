@@ -2,6 +2,7 @@
 import random
 import server/scenarios { CommandResult, run_command, start_command, write_file }
 import ./command_model { Case }
+import ./dpkg_model { Outcome, Release, lines_of_jobs }
 import ./model
 
 const advisories: [u8] = embed "../example/advisories.txt"
@@ -1227,4 +1228,45 @@ test "a dpkg.log that's split in the middle of a rollback still shows its holdou
       ),
     }
   })
+}
+
+test "a dpkg.log gives the same report and plan wherever it's split, unless a file is refused" (
+  jobs: [(Release?, Outcome); 3],
+  other_cut: u8,
+  wants_plan: Bool,
+) with scenarios {
+  // A process starts after each line, so --copies shows what was on disk then.
+  var lines = List<Text>(), starts = ""
+  for index, (line, _) in lines_of_jobs(jobs) {
+    lines.push("2026-03-03 10:{index.zero_pad(2)}:00 {line}\n")
+    starts.add("2026-03-03T10:{index.zero_pad(2)}:30Z start {index} nginx\n")
+  }
+
+  machine = Inputs {
+    advisories: "A 2026-03-02T00:00:00Z ssl 2\nB 2026-03-02T00:00:00Z ssl 3\n",
+    packages: lines.join(""),
+    processes: starts,
+  }
+
+  options = "--zone UTC --copies {if wants_plan { "--plan" } else { "" }}"
+  with_example(() => {
+    whole = machine.run(options)
+    expect whole.exit_code != 2
+    for cut in 0..=lines.size {
+      cuts = [cut, Int(other_cut) % lines.size].sorted()
+      pieces =
+        [lines[..cuts[0]], lines[cuts[0]..cuts[1]], lines[cuts[1]..]].map(piece => piece.join(""))
+      for index, name in ["packages", "second", "third"] { write_file(name, pieces[index]) }
+      split = run_command("{inputs} --packages second --packages third {options}")
+      if pieces.any(has_job_but_no_status) {
+        expect split.exit_code == 2 and split.stderr.contains("no status line")
+      } else {
+        expect split.stdout == whole.stdout and split.exit_code == whole.exit_code
+      }
+    }
+  })
+}
+
+fn has_job_but_no_status(log: Text) -> Bool {
+  log.words().any(word => word is "install" | "upgrade" | "remove") and not log.contains(" status ")
 }
