@@ -21,6 +21,7 @@ None.
 15. Which service is put first never changes the exit code.
 16. A restart never goes ahead of an installation that it waits for, even with `--first`.
 17. The exit code is never 0 while a running process has loaded a library that's logged as removed.
+18. If a package log is accepted both whole and split into files in order, both give the same report and plan.
 
 ## Other rules
 - One run covers one machine, with the formats and the order of versions that README.md gives. It's meant for hundreds of advisories, and not a distribution's whole list.

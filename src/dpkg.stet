@@ -28,11 +28,12 @@ pub fn moment_of(local: LocalTime, log_zone: Zone?) -> Moment {
   moment
 }
 
-// Reads one file.
+// Reads a log's files in order, since a job may begin in one and end in the next.
 pub type Reader {
   // A package's files are swapped at some point while it's half-installed, so the older version
   // counts for all of that time. This has the new one, if it's the older or the only one.
   arriving: Map<Text, Frozen<Version>> = Map(),
+  // These two are about just the file that's being read.
   first_job: Place? = none,
   has_status: Bool = false,
 }
@@ -55,13 +56,16 @@ pub fn Reader.event_of(edit self, place: Place, words: [Str]) -> Event? {
 }
 
 // A log that's been filtered down to its jobs adds no records, so it would hide a rollback.
-pub fn Reader.finish(self) {
+pub fn Reader.end_file(edit self) {
   if @first_job is some(place) and not @has_status {
     fail BadLine {
       place,
       reason: "the file has this line of dpkg's but no status line, so give dpkg's whole log",
     }
   }
+
+  @first_job = none
+  @has_status = false
 }
 
 fn Reader.note_job(edit self, place: Place, library: Str, from: Version?, to: Version?) {

@@ -1,10 +1,9 @@
 import tzdata
 import ./dpkg_model { Outcome, Release, lines_of_jobs }
-import ./logs
-import ./samples { hour, install_ssl, refusal, source_of }
+import ./samples { hour, install_ssl, package_records, refusal, source_of }
 
 fn read_in_berlin(log: Str) -> List<(Moment, Event)> {
-  records = logs.read_package_log(source_of(log), tzdata.load("Europe/Berlin")).records
+  records = package_records(source_of(log), tzdata.load("Europe/Berlin"))
   records.map(record => (record.at, record.event))
 }
 
@@ -52,7 +51,7 @@ test "triggers count as installed, and lines that don't say what's on disk add n
 
 test "a local time is never guessed at" {
   line = "2026-10-25 02:30:00 status installed ssl 1"
-  expect refusal(() => logs.read_package_log(source_of(line)))
+  expect refusal(() => package_records(source_of(line)))
     == "in:1: dpkg logs local times, so give its machine's --zone"
   expect refusal(() => read_in_berlin(line))?.starts_with("in:1: the clocks changed") == true
   expect read_in_berlin(line.replace(" 02:30:00", "T02:30:00+01:00"))[0].0

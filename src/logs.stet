@@ -8,27 +8,31 @@ import ./version { written_epoch }
 
 pub data Record { at: Moment, event: Event, place: Place }
 
-// `with_epoch` has the libraries to which any line gives an epoch above 0, even if it adds no
-// record.
-pub data PackageLog { records: List<Record>, with_epoch: Set<Text> }
+// One log, which may be in several files.
+pub type PackageLog {
+  pub records: List<Record> = [],
+  // The libraries to which any line gives an epoch above 0, even if it adds no record.
+  pub with_epoch: Set<Text> = Set(),
+  dpkg_reader: dpkg.Reader,
+}
 
-pub fn read_package_log(source: Source, dpkg_zone: Zone? = none) -> PackageLog {
-  var records = List<Record>(), with_epoch = Set<Text>(), dpkg_reader = dpkg.Reader()
+pub fn PackageLog.new() -> PackageLog { PackageLog { dpkg_reader: dpkg.Reader() } }
+
+pub fn PackageLog.add_file(edit self, source: Source, dpkg_zone: Zone?) {
   source.each_line((place, words) => {
     if dpkg.local_time(words) is some(local) {
-      note_epochs(words[2..], edit with_epoch)
-      event = dpkg_reader.event_of(place, words[2..]) else return
-      records.push(Record { at: dpkg.moment_of(local, dpkg_zone), event, place })
+      note_epochs(words[2..], edit @with_epoch)
+      event = @dpkg_reader.event_of(place, words[2..]) else return
+      @records.push(Record { at: dpkg.moment_of(local, dpkg_zone), event, place })
     } else {
       at = read_time(words[0])
-      note_epochs(words[1..], edit with_epoch)
-      event = package_event(place, words[1..], edit dpkg_reader) else return
-      records.push(Record { at, event, place })
+      note_epochs(words[1..], edit @with_epoch)
+      event = package_event(place, words[1..], edit @dpkg_reader) else return
+      @records.push(Record { at, event, place })
     }
   })
 
-  dpkg_reader.finish()
-  PackageLog { records, with_epoch }
+  @dpkg_reader.end_file()
 }
 
 pub fn read_process_log(source: Source, programs: Programs) -> List<Record> {

@@ -1,4 +1,4 @@
-import ./samples { hour, install_ssl, refusal, source_of, start_server }
+import ./samples { hour, install_ssl, package_records, refusal, source_of, start_server }
 
 // Puts hour 1 before each line.
 fn log_of(lines: [Str]) -> Source {
@@ -10,9 +10,8 @@ fn process_records(lines: [Str]) -> List<Record> {
 }
 
 test "each kind of package record is read" {
-  records = read_package_log(log_of([
-    "install ssl 1", "upgrade ssl 3", "rollback ssl 2", "remove ssl",
-  ])).records
+  records =
+    package_records(log_of(["install ssl 1", "upgrade ssl 3", "rollback ssl 2", "remove ssl"]))
   expect records.all(record => record.at == hour(1))
   expect records.map(record => record.event)
     == [install_ssl("1"), install_ssl("3"), install_ssl("2"), :remove("ssl")]
@@ -35,7 +34,7 @@ test "each kind of process record is read" {
 }
 
 test "a bad package record is refused" {
-  expect refusal(() => read_package_log(log_of([
+  expect refusal(() => package_records(log_of([
     each("", "install ssl", "upgrade ssl 1 2", "exit 1"),
   ]))) == "in:1: expected install, upgrade or rollback LIBRARY VERSION, or remove LIBRARY"
 }

@@ -68,7 +68,7 @@ fn read_source(file: cli.File, edit warnings: List<Warning>) -> Source {
 fn replay_files(options: Options) -> Findings {
   // A file or a line that's refused is never passed over.
   claim if succeeds {
-    io.read never failed and Source.each_line never failed and dpkg.Reader.finish never failed
+    io.read never failed and Source.each_line never failed and dpkg.Reader.end_file never failed
   }
 
   // The replay covers every advisory that was read, as of the time that was asked for.
@@ -99,7 +99,7 @@ fn replay_files(options: Options) -> Findings {
   claim if fails {
     io.read failed _
       or Source.each_line failed _
-      or dpkg.Reader.finish failed _
+      or dpkg.Reader.end_file failed _
       or Replay.new failed _
       or (any lists.read_advisories(_) returned advisories { advisories.is_empty() })
       or (logs.read_process_log called
@@ -110,11 +110,9 @@ fn replay_files(options: Options) -> Findings {
   advisories = lists.read_advisories(read_source(options.advisories, edit warnings))
   programs = lists.read_programs(read_source(options.programs, edit warnings))
   dpkg_zone = options.zone.map(name => tzdata.load(name) else panic("a ZoneName names a zone"))
-  var packages = List<logs.Record>(), with_epoch = Set<Text>()
+  var packages = logs.PackageLog()
   for file in options.packages {
-    log = logs.read_package_log(read_source(file, edit warnings), dpkg_zone)
-    with_epoch.add_all(log.with_epoch)
-    packages.append(take log.records)
+    packages.add_file(read_source(file, edit warnings), dpkg_zone)
   }
 
   var processes = List<logs.Record>()
@@ -130,11 +128,11 @@ fn replay_files(options: Options) -> Findings {
   if advisories.is_empty() { fail EmptyInput.advisories }
   if processes.is_empty() { fail EmptyInput.processes }
 
-  logged = Set<Text>.of(packages.filter_map(record => record.event.library()))
-  replay = Replay(advisories, packages, processes, options.at)
+  logged = Set<Text>.of(packages.records.filter_map(record => record.event.library()))
+  replay = Replay(advisories, take packages.records, processes, options.at)
   spec is_maybe_renamed = replay.audit.machine.has_loaded_removed_library()
   warnings += lists.spelling_warnings(advisories, programs, logged)
-    + lists.epoch_warnings(advisories, with_epoch)
+    + lists.epoch_warnings(advisories, packages.with_epoch)
     + replay.warnings
     + lists.rename_warnings(replay.audit.machine)
   prove if is_maybe_renamed { warnings.last() is some(last) and last.leaves_doubt() }

@@ -1,6 +1,8 @@
 // Short ways to write events and inputs, for the tests of several modules.
+import zone { Zone }
 import ./events { Event, Pid, Program }
 import ./input { BadLine, Source }
+import ./logs { PackageLog, Record }
 import ./version { Version }
 
 pub fn hour(count: Int) -> Moment { Moment.epoch() + count * 1h }
@@ -22,6 +24,12 @@ pub fn start_shell(pid: Pid) -> Event {
 }
 
 pub fn source_of(contents: [u8]) -> Source { Source { name: "in", contents } }
+
+pub fn package_records(source: Source, dpkg_zone: Zone? = none) -> List<Record> {
+  var log = PackageLog()
+  log.add_file(source, dpkg_zone)
+  log.records
+}
 
 // The message for the line at which `read` stops.
 pub fn refusal<T>(read: fn() -> T fails BadLine) -> Text? {
