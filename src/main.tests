@@ -1270,3 +1270,16 @@ test "a dpkg.log gives the same report and plan wherever it's split, unless a fi
 fn has_job_but_no_status(log: Text) -> Bool {
   log.words().any(word => word is "install" | "upgrade" | "remove") and not log.contains(" status ")
 }
+
+test "a library that's listed three times for a program gets one warning" with scenarios {
+  machine = Inputs {
+    programs: "nginx ssl\n".repeat(3),
+    processes: "{early_start}2026-03-03T06:00:00Z start 400 nginx web\n",
+  }
+
+  with_example(() => {
+    expect machine.run().stderr
+      == "holdouts: warning: processes:3: process 400 loads ssl in the second that it changed, "
+        + "and is taken to come after the change\n"
+  })
+}

@@ -57,3 +57,19 @@ grep -q '^1. Install ssl 3 or later$' out
 grep -q '^2. Restart s99999$' out
 grep -q '^3. Restart s1$' out
 grep -q '^100001. Restart s99998$' out
+
+# A program's line is given 3,000 times. Its 100,000 starts take under a second, and would take
+# minutes if each one loaded its 20 libraries again for every line.
+echo 'A 2026-01-02T00:00:00Z lib1 2' > advisories
+seq -f '2026-01-01T00:00:00Z install lib%g 2' 20 > packages
+awk 'BEGIN {
+  for (pid = 1; pid <= 100000; pid++) {
+    print "2026-01-04T00:00:00Z start", pid, "server\n2026-01-04T00:00:00Z exit", pid
+  }
+}' > processes
+line="server $(seq -s ' ' -f 'lib%g' 20)"
+echo "$line" > programs
+"$PROGRAM" "$@" > once
+yes "$line" | head -n 3000 > programs
+timeout 30 "$PROGRAM" "$@" > out
+cmp once out
