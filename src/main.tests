@@ -3,7 +3,7 @@ import random
 import server/scenarios { CommandResult, run_command, start_command, write_file }
 import ./command_model { Case }
 import ./dpkg_model { Outcome, Release, lines_of_jobs }
-import ./model
+import ./model { Library }
 
 const advisories: [u8] = embed "../example/advisories.txt"
 const programs: [u8] = embed "../example/programs.txt"
@@ -1281,5 +1281,29 @@ test "a library that's listed three times for a program gets one warning" with s
     expect machine.run().stderr
       == "holdouts: warning: processes:3: process 400 loads ssl in the second that it changed, "
         + "and is taken to come after the change\n"
+  })
+}
+
+test "naming a library again, for a program or in a reload, changes nothing that's printed" (
+  seed: u64,
+  more_lines: List<List<Library>>,
+) with scenarios {
+  var rng = random.new(seed)
+  var case = Case.random(edit rng)
+  while case.remove_refused_entry() is not none {}
+  commands = ["--copies", "--plan"].map(option => "{case.command()} {option}")
+  again = more_lines.map(line => "server {line.map(library => library.name).join(" ")}\n").join("")
+  scenarios.run(main, autostart: false, () => {
+    for name, contents in case.files() { write_file(name, contents) }
+    once = commands.map(command => run_command(command))
+
+    for name, contents in case.files() {
+      if name == "programs" { write_file(name, contents + again) }
+      if name.starts_with("processes") {
+        write_file(name, contents.replace(" ssl", " ssl ssl").replace(" zlib", " zlib zlib"))
+      }
+    }
+
+    expect commands.map(command => run_command(command)) == once
   })
 }
