@@ -22,6 +22,7 @@ None.
 16. A restart never goes ahead of an installation that it waits for, even with `--first`.
 17. The exit code is never 0 while a running process has loaded a library that's logged as removed.
 18. If a package log is accepted both whole and split into files in order, both give the same report and plan.
+19. Naming a program's library again changes no report, plan, warning or exit code.
 
 ## Other rules
 - One run covers one machine, with the formats and the order of versions that README.md gives. It's meant for hundreds of advisories, and not a distribution's whole list.
@@ -36,7 +37,7 @@ None.
 - A process has loaded the libraries that `--copies` lists for it, even as `none`, so a child counts for its parent's, until it starts a new program. The warnings that a removed library may have been renamed are sorted by library, and come after those about single records.
 - An advisory may have a line for each of several libraries, and each line is reported and counted by itself. Two lines for the same library are refused.
 - An advisory that's published after the report's time is still reported, with no wait for installation yet.
-- A program that has several lines uses the libraries of all of them. A reload may name a library that isn't among them.
+- A program that has several lines uses the libraries of all of them. A reload may name a library that isn't among them, and one that it names twice is loaded once.
 - A warning asks about a library's spelling if an advisory is about it and no program uses it, or if a program uses it and no package log or advisory mentions it.
 - The epoch warning looks at every version in the package logs, including those after `--at` and those in dpkg's lines that put nothing on disk.
 - Process records with the same time keep their order. Records that are out of order are sorted, with a warning.

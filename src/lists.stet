@@ -9,16 +9,18 @@ import ./warning { Warning }
 
 pub type Programs = Map<Text, Frozen<Program>>
 
-// A program that has several lines uses the libraries of all of them.
+// A program that has several lines uses the libraries of all of them, each once.
 pub fn read_programs(source: Source) -> Programs {
-  var programs = Programs()
+  var listed = Map<Text, Set<Text>>()
   source.each_line((_, words) => {
-    name = words[0]
-    edit listed = programs.get_or_insert(name, Frozen.of(Program { name, libraries: [] }))
-    for library in words[1..] {
-      listed.edit_value(program => program.libraries.push(library))
-    }
+    edit libraries = listed.get_or_insert(words[0], Set())
+    for library in words[1..] { libraries.add(library) }
   })
+
+  var programs = Programs()
+  for name, libraries in listed {
+    programs[name] = Frozen.of(Program { name, libraries: libraries.keys() })
+  }
 
   programs
 }

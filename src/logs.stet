@@ -78,7 +78,7 @@ fn process_event(words: [Str], programs: Programs) -> Event {
     ["start", pid, name] => :start(read_pid(pid), find_program(name, programs), none)
     ["start", pid, name, service] => :start(read_pid(pid), find_program(name, programs), service)
     ["fork", parent, child] => fork_event(read_pid(parent), read_pid(child))
-    ["reload", pid, ..] => :reload(read_pid(pid), words[2..].map(library => "{library}"))
+    ["reload", pid, ..] => :reload(read_pid(pid), Set.of(words[2..]).map(library => "{library}"))
     ["exit", pid] => :exit(read_pid(pid))
     else => fail Mistake { reason: "expected {expected_form(words.first())}" }
   }
