@@ -1307,3 +1307,49 @@ test "naming a library again, for a program or in a reload, changes nothing that
     expect commands.map(command => run_command(command)) == once
   })
 }
+
+test "a dpkg.log is accepted once its repeated hour is rewritten with an offset" with scenarios {
+  machine = Inputs {
+    advisories: "ADV-1 2026-03-02T00:00:00Z libssl3:amd64 3.0.14-1\n",
+    programs: "nginx libssl3:amd64\n",
+    packages: """
+      2026-03-01 01:00:00 status installed libssl3:amd64 3.0.14-1
+      2026-10-25T02:30:00+02:00 startup archives unpack
+      2026-10-25T02:30:00+02:00 upgrade libssl3:amd64 3.0.14-1 3.0.9-1
+      2026-10-25T02:30:00+02:00 status half-installed libssl3:amd64 3.0.14-1
+      2026-10-25T02:30:04+02:00 status unpacked libssl3:amd64 3.0.9-1
+      2026-10-25T02:30:05+02:00 startup packages configure
+      2026-10-25T02:30:05+02:00 configure libssl3:amd64 3.0.9-1 <none>
+      2026-10-25T02:30:05+02:00 status installed libssl3:amd64 3.0.9-1
+      2026-10-26 01:30:00 upgrade libssl3:amd64 3.0.9-1 3.0.14-1
+      2026-10-26 01:30:00 status installed libssl3:amd64 3.0.14-1
+
+      """,
+    processes: "2026-10-20T08:00:00Z reboot\n2026-10-25T00:30:02Z start 400 nginx web\n",
+  }
+
+  with_example(() => {
+    expect machine.run("--zone Europe/Berlin") == CommandResult {
+      exit_code: 1,
+      stdout: rollback_report(
+        started: "2026-10-25T00:30:02Z",
+        rolled_back: "2026-10-25T00:30:00Z",
+        patched: "2026-10-26T00:30:00Z",
+      ),
+    }
+  })
+}
+
+test "dpkg's upgrade line needs a status line, whatever the form of its time" with scenarios {
+  machine = Inputs {
+    advisories: "ADV-1 2026-03-02T00:00:00Z ssl 2\n",
+    packages: "2026-03-01T00:00:00Z install ssl 2\n2026-03-03T10:00:00Z upgrade ssl 2 1\n",
+    processes: "2026-03-01T08:00:00Z reboot\n2026-03-04T00:00:00Z start 400 nginx web\n",
+  }
+
+  with_example(() => {
+    expect machine.run() == refused(
+      "packages:2: the file has this line of dpkg's but no status line, so give dpkg's whole log"
+    )
+  })
+}
