@@ -1,5 +1,7 @@
+import random
 import tzdata
 import ./dpkg_model { Outcome, Release, lines_of_jobs }
+import ./logs
 import ./samples { hour, install_ssl, package_records, refusal, source_of }
 
 fn read_in_berlin(log: Str) -> List<(Moment, Event)> {
@@ -117,4 +119,53 @@ test "a file is refused just if it has one of dpkg's jobs and no status line" {
       }
     }
   }
+}
+
+// The records and the epochs that a log gives, or else why it's refused.
+fn meaning_of(log: Str) -> (List<logs.Record>, Set<Text>, Text?) {
+  var read = logs.PackageLog()
+  reason = refusal(() => read.add_file(source_of(log), tzdata.load("Europe/Berlin")))
+  (read.records, read.with_epoch, reason)
+}
+
+// Each line is given without its time, and says whether that's to be written with an offset.
+fn expect_same_with_offsets(lines: [(Text, Bool)]) {
+  local = lines.map(((line, _)) => "1970-01-01 02:00:00 {line}\n")
+  rewritten = lines.map(((line, has_offset)) => {
+    "1970-01-01{if has_offset { "T02:00:00+01:00" } else { " 02:00:00" }} {line}\n"
+  })
+
+  expect meaning_of(rewritten.join("")) == meaning_of(local.join(""))
+}
+
+test "each kind of dpkg's lines means the same with an offset, alone or before a status line" {
+  // dpkg may translate <none>.
+  (no_version, version) = each(("<none>", "2"), ("<keine>", "1:2"))
+  for kind in Line.all {
+    words = kind.text.strip_prefix(" 02:00:00 ") else continue
+    line = words.replace("<none>", no_version).replace(" 2", " {version}")
+    expect_same_with_offsets([(line, true)])
+    expect_same_with_offsets([(line, true), ("status half-installed ssl 2", true)])
+  }
+}
+
+test "a dpkg.log means the same whichever of its lines have an offset" (
+  jobs: [(Release?, Outcome); 5],
+  seed: u64,
+) {
+  var rng = random.new(seed)
+  expect_same_with_offsets(lines_of_jobs(jobs).map(((line, _)) => (line, rng.below(2) == 0)))
+}
+
+test "a hand-written line with a slip isn't passed over as one of dpkg's" {
+  line = each(
+    "install ssl 1 again",
+    "upgrade ssl to 1",
+    "rollback ssl 2 1",
+    "remove ssl zlib xml",
+    "purge ssl",
+  )
+  log = "1970-01-01T01:00:00Z {line}\n1970-01-01 02:00:00 status installed zlib 2\n"
+  expect refusal(() => read_in_berlin(log))
+    == "in:1: expected install, upgrade or rollback LIBRARY VERSION, or remove LIBRARY"
 }
