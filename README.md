@@ -108,7 +108,7 @@ If a package is renamed, as `libssl3` was to `libssl3t64`, give the new name in 
 - **What's noticed.** A library that's logged as removed at the report's time gets one warning if a process that's running then has loaded it, before or after the removal, and with or without an advisory. It names the lowest such process id and leaves doubt, even if the library really is gone. If an advisory is about a removed library, the first start or reload that loads it in each boot gets a warning too.
 - **What isn't.** The two names are never linked. A process that's listed with the old name is no holdout of the new name's advisory, and adds nothing to its waits or to the plan for it. Once such processes have ended, or while none has started, nothing warns that their program has the old name. Nor does anything if the old name is never logged as removed, as when it stays installed as an empty package.
 
-A package log may also be a `dpkg.log`. Give all of its lines, in one file or several. Only its `status` lines change what's on disk. Each file is judged by itself: one with one of dpkg's `install`, `upgrade`, `remove`, `purge` or `disappear` lines and no `status` line is refused, but one that has lost only some of its `status` lines isn't noticed. dpkg's times are local, so add the machine's zone, as in `--zone Europe/Berlin`. Its names include the architecture, as in `libssl3:amd64`.
+A package log may also be a `dpkg.log`. Give all of its lines, in one file or several. Only its `status` lines change what's on disk. Each file is judged by itself: one with one of dpkg's `install`, `upgrade`, `remove`, `purge` or `disappear` lines and no `status` line is refused, but one that has lost only some of its `status` lines isn't noticed. dpkg's times are local, so add the machine's zone, as in `--zone Europe/Berlin`. Any of its lines may have its time in RFC 3339 form instead, and means the same. So `TIME upgrade ssl 2 1`, with two versions, is dpkg's line, and puts nothing on disk by itself. Its names include the architecture, as in `libssl3:amd64`.
 
 ## What's proved, and what's tested
 These are proved for any records and advisories, once they've been read. They take the logs for the whole story, and can't show that nothing is missing from them.

@@ -28,6 +28,23 @@ pub fn moment_of(local: LocalTime, log_zone: Zone?) -> Moment {
   moment
 }
 
+// Takes the words after an RFC 3339 time, which hand-written lines have too. Those share three of
+// dpkg's verbs, and one with a stray word has to be refused, not passed over as a job.
+pub fn is_own_line(words: [Str]) -> Bool {
+  match words {
+    ["install" | "upgrade" | "remove", _, from, to] =>
+      is_version_or_none(from) and is_version_or_none(to)
+    ["disappear" | "purge" | "configure" | "trigproc", _, _, _] => true
+    ["startup" | "conffile", _, _, ..] | ["status", ..] => true
+    else => false
+  }
+}
+
+// dpkg writes <none> for no version, and may translate the word.
+fn is_version_or_none(word: Str) -> Bool {
+  word.starts_with("<") or Version.parse(word) is not none
+}
+
 // Reads a log's files in order, since a job may begin in one and end in the next.
 pub type Reader {
   // A package's files are swapped at some point while it's half-installed, so the older version

@@ -50,7 +50,7 @@ fn package_event(place: Place, words: [Str], edit dpkg_reader: dpkg.Reader) -> E
     ["install" | "upgrade" | "rollback", library, version] =>
       :install(library, Frozen.of(read_version(version)))
     ["remove", library] => :remove(library)
-    ["status", ..] => dpkg_reader.event_of(place, words)
+    _ if dpkg.is_own_line(words) => dpkg_reader.event_of(place, words)
     else => fail Mistake {
       reason: "expected install, upgrade or rollback LIBRARY VERSION, or remove LIBRARY",
     }

@@ -35,7 +35,7 @@ test "each kind of process record is read" {
 
 test "a bad package record is refused" {
   expect refusal(() => package_records(log_of([
-    each("", "install ssl", "upgrade ssl 1 2", "exit 1"),
+    each("", "install ssl", "upgrade ssl 1 2 3", "exit 1"),
   ]))) == "in:1: expected install, upgrade or rollback LIBRARY VERSION, or remove LIBRARY"
 }
 
