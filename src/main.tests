@@ -1353,3 +1353,46 @@ test "dpkg's upgrade line needs a status line, whatever the form of its time" wi
     )
   })
 }
+
+test "a rollback that dpkg gave up isn't installed by a later removal, wherever the log is split"
+    with scenarios {
+  lines: List<Text> = [
+    "2026-03-01 00:00:00 status installed ssl 2\n",
+    "2026-03-03 10:00:00 upgrade ssl 2 1\n",
+    "2026-03-03 10:00:00 status half-configured ssl 2\n",
+    "2026-03-03 10:00:01 status installed ssl 2\n",
+    "2026-03-09 10:00:00 status half-configured ssl 2\n",
+    "2026-03-09 10:00:00 status half-installed ssl 2\n",
+    "2026-03-09 10:00:04 status config-files ssl 2\n",
+  ]
+  cut = each(0..=lines.size)
+  machine = Inputs {
+    advisories: "ADV-1 2026-03-02T00:00:00Z ssl 2\n",
+    packages: lines[..cut].join(""),
+    processes: """
+      2026-03-01T08:00:00Z reboot
+      2026-03-09T10:00:02Z start 400 nginx web
+      2026-03-09T11:00:00Z exit 400
+
+      """,
+  }
+
+  stdout = """
+    Fixed as of 2026-03-09T11:00:00Z: 1 of 1 advisory
+
+    ADV-1 (ssl): fixed
+      Published              2026-03-02T00:00:00Z
+      Fixed in               2
+      On disk                none
+      Wait for installation  0s
+      Wait for a restart     0s
+
+      WHEN                  EVENT        RESULT
+      2026-03-01T00:00:00Z  2 installed  fixed
+
+    """
+  with_example(() => {
+    write_file("rest", lines[cut..].join(""))
+    expect machine.run("--packages rest --zone UTC") == CommandResult { exit_code: 0, stdout }
+  })
+}
