@@ -1,6 +1,6 @@
 import random
 import tzdata
-import ./dpkg_model { Outcome, Release, lines_of_jobs }
+import ./dpkg_model { Job, lines_of_jobs }
 import ./logs
 import ./samples { hour, install_ssl, package_records, refusal, source_of }
 
@@ -72,19 +72,32 @@ test "a bad line is refused" {
   expect refusal(() => read_in_berlin(line)) == "in:1: {reason}"
 }
 
-test "after each line, the version on disk is the oldest that a program could load" (
-  jobs: [(Release?, Outcome); 5],
-) {
-  var log = ""
-  for (line, loadable) in lines_of_jobs(jobs) {
-    log.add("1970-01-01 02:00:00 {line}\n")
+fn expect_oldest_on_disk(jobs: [Job]) {
+  stages = lines_of_jobs(jobs)
+  log = stages.map(((line, _)) => "1970-01-01 02:00:00 {line}\n").join("")
+  records = package_records(source_of(log), tzdata.load("UTC"))
+  for index, (_, loadable) in stages {
     expected = if loadable.min() is some(oldest) {
       install_ssl("{oldest}")
     } else {
       Event.remove("ssl")
     }
 
-    expect read_in_berlin(log).last()?.1 == expected
+    expect records.last_where(record => record.place.line <= index + 1)?.event == expected
+  }
+}
+
+test "after each line, the version on disk is the oldest that a program could load" (
+  jobs: [Job; 5],
+) {
+  expect_oldest_on_disk(jobs)
+}
+
+// Drawn jobs seldom meet in the one way that shows what a job has left behind.
+test "no job of dpkg's changes what the next one is taken to put on disk" {
+  jobs = Job.every_kind()
+  for first in jobs {
+    for second in jobs { expect_oldest_on_disk([Job { to: 2 }, first, second]) }
   }
 }
 
@@ -149,10 +162,7 @@ test "each kind of dpkg's lines means the same with an offset, alone or before a
   }
 }
 
-test "a dpkg.log means the same whichever of its lines have an offset" (
-  jobs: [(Release?, Outcome); 5],
-  seed: u64,
-) {
+test "a dpkg.log means the same whichever of its lines have an offset" (jobs: [Job; 5], seed: u64) {
   var rng = random.new(seed)
   expect_same_with_offsets(lines_of_jobs(jobs).map(((line, _)) => (line, rng.below(2) == 0)))
 }

@@ -2,7 +2,7 @@
 import random
 import server/scenarios { CommandResult, run_command, start_command, write_file }
 import ./command_model { Case }
-import ./dpkg_model { Outcome, Release, lines_of_jobs }
+import ./dpkg_model { Job, lines_of_jobs }
 import ./model { Library }
 
 const advisories: [u8] = embed "../example/advisories.txt"
@@ -1231,7 +1231,7 @@ test "a dpkg.log that's split in the middle of a rollback still shows its holdou
 }
 
 test "a dpkg.log gives the same report and plan wherever it's split, unless a file is refused" (
-  jobs: [(Release?, Outcome); 3],
+  jobs: [Job; 3],
   other_cut: u8,
   wants_plan: Bool,
 ) with scenarios {
