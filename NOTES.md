@@ -49,7 +49,9 @@ None.
 - Lines after `--at` still have to be understood, but aren't replayed.
 - A fork or a reload by a process that isn't running is refused, and so are process logs with no records and a list with no advisories.
 - An exit by a process that isn't running only gets a warning. So does a fork that reuses a running process's id, which ends that process.
-- In a dpkg.log, a version is on disk from when it's unpacked. A rollback or a first installation counts earlier, from when it's half-installed, since a program may load it from then on. A local time that a clock change repeats or skips is refused, until it's rewritten with an offset.
+- In a dpkg.log, a version is on disk from when it's unpacked. A rollback or a first installation counts earlier, from when it's half-installed, since a program may load it from then on.
+- A job of dpkg's ends, whether it worked or not, when its package is logged as `installed`, or as awaiting or pending triggers or removed after dpkg has started on it. Its version then counts for no later `half-installed` line. A rollback that's left half-done isn't seen to end before the package's next job, so a removal with no line of its own still counts that older version.
+- In a dpkg.log, a local time that a clock change repeats or skips is refused, until it's rewritten with an offset.
 - After an RFC 3339 time, `install`, `upgrade` or `remove` with three more words is dpkg's only if each of the last two is a version, or begins with `<` as `<none>` does. Otherwise it's a bad hand-written line, and is refused.
 - A name with a control character or an invisible one, such as a no-break space, is refused. So is a carriage return inside a line, even in a comment.
 - Every time, including `--at` and a due time, has to be in the years 0 to 9999, in UTC.

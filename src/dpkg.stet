@@ -45,11 +45,15 @@ fn is_version_or_none(word: Str) -> Bool {
   word.starts_with("<") or Version.parse(word) is not none
 }
 
+// `has_begun` says that dpkg has started on the package, and not just logged the job.
+data Arrival { version: Frozen<Version>, has_begun: Bool = false }
+
 // Reads a log's files in order, since a job may begin in one and end in the next.
 pub type Reader {
   // A package's files are swapped at some point while it's half-installed, so the older version
-  // counts for all of that time. This has the new one, if it's the older or the only one.
-  arriving: Map<Text, Frozen<Version>> = Map(),
+  // counts for all of that time. Until its job ends, this has the new one, if it's the older or
+  // the only one.
+  arriving: Map<Text, Arrival> = Map(),
   // These two are about just the file that's being read.
   first_job: Place? = none,
   has_status: Bool = false,
@@ -88,7 +92,7 @@ pub fn Reader.end_file(edit self) {
 fn Reader.note_job(edit self, place: Place, library: Str, from: Version?, to: Version?) {
   if @first_job is none { @first_job = place }
   if to is some(new) and (from.map(version => new.is_before(version)) else true) {
-    @arriving[library] = Frozen.of(new)
+    @arriving[library] = Arrival { version: Frozen.of(new) }
   } else {
     @arriving.swap_remove(library)
   }
@@ -98,11 +102,23 @@ fn Reader.note_job(edit self, place: Place, library: Str, from: Version?, to: Ve
 // its services.
 fn Reader.status_event(edit self, state: Str, library: Str, version: Str) -> Event? {
   @has_status = true
+  @follow_job(library, state)
   match state {
     "unpacked" | "half-configured" | "triggers-awaited" | "triggers-pending" | "installed" =>
       :install(library, Frozen.of(read_version(version)))
     "config-files" | "not-installed" => :remove(library)
-    "half-installed" => :install(library, try @arriving.get(library))
+    "half-installed" => :install(library, try @arriving.get(library)?.version)
     else => fail Mistake { reason: "'{state}' isn't one of dpkg's states" }
+  }
+}
+
+// Whether a job works or is given up, it ends with the package at rest. But before it has begun, a
+// trigger can make dpkg log any state of rest except installed.
+fn Reader.follow_job(edit self, library: Str, state: Str) {
+  edit arrival = @arriving.get(library) else return
+  if state is "half-configured" | "half-installed" | "unpacked" {
+    arrival.has_begun = true
+  } else if arrival.has_begun or state == "installed" {
+    @arriving.swap_remove(library)
   }
 }

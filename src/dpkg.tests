@@ -37,6 +37,12 @@ test "an upgrade that fails installs nothing" {
   expect read_in_berlin(log) == [(hour(1), install_ssl("1"))]
 }
 
+test "a rollback that's given up before dpkg starts on it is over" {
+  lines = ["upgrade ssl 2 1", "status installed ssl 2", "status half-installed ssl 2"]
+  expect read_in_berlin(lines.map(line => "1970-01-01 02:00:00 {line}\n").join(""))
+    == [(hour(1), install_ssl("2"))]
+}
+
 test "triggers count as installed, and lines that don't say what's on disk add no record" {
   when = "1970-01-01 02:00:00"
   for state in ["triggers-awaited", "triggers-pending"] {
