@@ -89,7 +89,7 @@ End every line, including the last. A last line with no line end is still read, 
 | Option | Line | Meaning |
 |-|-|-|
 | `--advisories` | `NAME TIME LIBRARY VERSION [DEADLINE]` | Published at TIME. Every version before VERSION is old. The line is due DEADLINE after TIME. |
-| `--programs` | `PROGRAM [LIBRARY...]` | All that it loads as it starts, directly or not. Every program in the logs needs a line. |
+| `--programs` | `PROGRAM [LIBRARY...]` | All that it loads as it starts, directly or not. Every program in the logs needs a line, and repeats do no harm. |
 | `--packages` | `TIME install LIBRARY VERSION` | This version is now on disk. `upgrade` and `rollback` mean the same. |
 | | `TIME remove LIBRARY` | No version is on disk. |
 | `--processes` | `TIME start PID PROGRAM [SERVICE]` | A new or running process starts a program, and loads its libraries from disk. |
@@ -108,7 +108,9 @@ If a package is renamed, as `libssl3` was to `libssl3t64`, give the new name in 
 - **What's noticed.** A library that's logged as removed at the report's time gets one warning if a process that's running then has loaded it, before or after the removal, and with or without an advisory. It names the lowest such process id and leaves doubt, even if the library really is gone. If an advisory is about a removed library, the first start or reload that loads it in each boot gets a warning too.
 - **What isn't.** The two names are never linked. A process that's listed with the old name is no holdout of the new name's advisory, and adds nothing to its waits or to the plan for it. Once such processes have ended, or while none has started, nothing warns that their program has the old name. Nor does anything if the old name is never logged as removed, as when it stays installed as an empty package.
 
-A package log may also be a `dpkg.log`. Give all of its lines, in one file or several. Only its `status` lines change what's on disk. Each file is judged by itself: one with one of dpkg's `install`, `upgrade`, `remove`, `purge` or `disappear` lines and no `status` line is refused, but one that has lost only some of its `status` lines isn't noticed. dpkg's times are local, so add the machine's zone, as in `--zone Europe/Berlin`. Any of its lines may have its time in RFC 3339 form instead, and means the same. So `TIME upgrade ssl 2 1`, with two versions, is dpkg's line, and puts nothing on disk by itself. Its names include the architecture, as in `libssl3:amd64`.
+A package log may also be a `dpkg.log`. Give all of its lines, in one file or several. Only its `status` lines change what's on disk. A file with one of dpkg's `install`, `upgrade`, `remove`, `purge` or `disappear` lines and no `status` line is refused, whatever the other files have. One that has lost only some of its `status` lines isn't noticed. Its names include the architecture, as in `libssl3:amd64`.
+
+dpkg's times are local, so add the machine's zone, as in `--zone Europe/Berlin`. Any of its lines may have its time in RFC 3339 form instead, and means the same. So `TIME upgrade ssl 2 1`, with two versions, is dpkg's line, and puts nothing on disk by itself.
 
 ## What's proved, and what's tested
 These are proved for any records and advisories, once they've been read. They take the logs for the whole story, and can't show that nothing is missing from them.
@@ -154,9 +156,9 @@ The proofs stop here, and the rest is only tested:
 - **Printing:** writing out times, waits and counts, the other cells of the rows, each advisory's heading, and putting the rows together into the report. Also `--copies`.
 - **The plan's details:** each step's `Advisories`, the spelling of its version, that its lists are sorted and have no repeats, the order of tied steps where neither waits for the other, and printing the steps and their heading.
 - **The plan's options:** that `--first` hands the name you gave to the plan, that neither it nor `--plan` changes the exit code, and that deadlines leave the report alone.
-- **The warnings:** when each is given, what it says, how the replay marks it, and that it leaves the report alone.
+- **The warnings:** when each is given, apart from the rule above about a removed library, what it says, how the replay marks it, and that it leaves the report alone.
 - **That the command finishes.** The proofs are about runs that don't crash. Indexes and counts are checked at run time, and so is that the replay's clock never goes backward.
 
-The tests compare the whole report, the whole plan and the exit code with a slow model. Its made-up logs cover two libraries, are unsorted, split over files and full of ties, and are run with and without `--at`, and with each service put first. It also makes up patched machines, where doubt alone decides between 0 and 4. Another test replays the steps of made-up machines' plans, whole, with each one left out and with each service put first.
+The tests compare the whole report, the whole plan and the exit code with a slow model. Its made-up logs cover two libraries, are unsorted, split over files and full of ties, and are run with and without `--at`, and with each service put first. It also makes up patched machines, where doubt alone decides between 0 and 4. Another test replays the steps of made-up machines' plans, whole, with each one left out and with each service put first. Made-up dpkg.logs, with jobs that fail and removals that have no line of their own, are checked after each line, split at each line, and read with their times in either form. That naming a library again changes nothing is tested on the slow model's machines.
 
 The logs are held in memory. A million records against 100 advisories took about 6 seconds and 170 MB. Each record visits every advisory, so against 3,000 they took about two minutes. `--plan` and `--first` take about as long as the report.
