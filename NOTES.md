@@ -11,18 +11,13 @@ None.
 5. A copy whose version the logs don't give is never taken for a fixed one.
 6. No time counts toward both waits, and no time that was spent waiting is left out.
 7. A line that can't be understood stops the report. It's never skipped.
-8. The exit code is 0 only if every advisory is fixed and no warning leaves doubt.
-9. It's 4 only if every advisory reads as fixed and a warning that leaves doubt was printed.
-10. A warning never changes the report on standard output.
-11. With or without `--first`, doing the plan's steps in order leaves every advisory fixed, and no restart loads an old copy. An installation puts the named version on disk. A restart ends the listed processes and loads the service's libraries afresh.
-12. No step of the plan is needless, and it's empty exactly when every advisory reads as fixed.
-13. A deadline that's accepted changes neither the ordinary report nor the exit code, and `--plan` changes no warning, refusal or exit code.
-14. The plan has the same steps with `--first` as without it. Only their order and numbers may differ.
-15. Which service is put first never changes the exit code.
-16. A restart never goes ahead of an installation that it waits for, even with `--first`.
-17. The exit code is never 0 while a running process has loaded a library that's logged as removed.
-18. If a package log is accepted both whole and split into files in order, both give the same report and plan.
-19. Naming a program's library again changes no report, plan, warning or exit code.
+8. The exit code is 0 only if every advisory is fixed, no warning leaves doubt and no running process has loaded a library that's logged as removed. It's 4 only if every advisory reads as fixed and a warning that leaves doubt was printed.
+9. A warning never changes the report on standard output.
+10. Doing the plan's steps in order leaves every advisory fixed, and no restart loads an old copy. So a restart never goes ahead of an installation that it waits for, even with `--first`.
+11. No step of the plan is needless, and it's empty exactly when every advisory reads as fixed.
+12. `--first` changes only the order and the numbers of the plan's steps, and never the exit code.
+13. If a package log is accepted both whole and split into files in order, both give the same report and plan.
+14. Naming a program's library again changes no report, plan, warning or exit code.
 
 ## Other rules
 - One run covers one machine, with the formats and the order of versions that README.md gives. It's meant for hundreds of advisories, and not a distribution's whole list.
@@ -51,7 +46,7 @@ None.
 - An exit by a process that isn't running only gets a warning. So does a fork that reuses a running process's id, which ends that process.
 - In a dpkg.log, a version is on disk from when it's unpacked. A rollback or a first installation counts earlier, from when it's half-installed, since a program may load it from then on.
 - A job of dpkg's ends, whether it worked or not, when its package is logged as `installed`, or as awaiting or pending triggers or removed after dpkg has started on it. Its version then counts for no later `half-installed` line. A rollback that's left half-done isn't seen to end before the package's next job, so a removal with no line of its own still counts that older version.
-- In a dpkg.log, a local time that a clock change repeats or skips is refused, until it's rewritten with an offset.
+- A dpkg.log's local time only meets `--zone` on a line that adds a record, which is a `status` line that says what's on disk, even if that's no change. There it's refused if there's no zone, if it's outside the years 0 to 9999 in UTC, or if a clock change repeats or skips it, until it's rewritten with an offset. Any other line's local time isn't used, so it only has to be a date and a time of day.
 - After an RFC 3339 time, `install`, `upgrade` or `remove` with three more words is dpkg's only if each of the last two is a version, or begins with `<` as `<none>` does. Otherwise it's a bad hand-written line, and is refused.
 - A name with a control character or an invisible one, such as a no-break space, is refused. So is a carriage return inside a line, even in a comment.
 - Every time, including `--at` and a due time, has to be in the years 0 to 9999, in UTC.
