@@ -1,4 +1,5 @@
-// These tests run the real main on a simulated machine that has the files of example/.
+// How the tests in command/ run the real main, and the inputs and messages that several of them
+// use.
 import random
 import server/scenarios { CommandResult, run_command, start_command, write_file }
 import ./command_model { Case }
@@ -9,7 +10,58 @@ const advisories: [u8] = embed "../example/advisories.txt"
 const programs: [u8] = embed "../example/programs.txt"
 const packages: [u8] = embed "../example/packages.log"
 const processes: [u8] = embed "../example/processes.log"
-const example_report: [u8] = embed "../example/report.txt"
+pub const example_report: [u8] = embed "../example/report.txt"
+
+// The command's input files. By default, nginx is restarted an hour after ssl's fix is installed.
+pub data Files {
+  advisories: Text = "ADV-1 2026-03-02T09:00:00Z ssl 3.0.14-1\n",
+  programs: Text = "nginx ssl\n",
+  packages: Text = "2026-03-01T00:00:00Z install ssl 3.0.9-1\n{ssl_fix}",
+  processes: Text = "{early_start}2026-03-03T07:00:00Z start 400 nginx web\n",
+  others: List<(Text, Text)> = [],
+}
+
+pub const ssl_fix = "2026-03-03T06:00:00Z upgrade ssl 3.0.14-1\n"
+pub const early_start = "2026-03-01T01:00:00Z reboot\n2026-03-01T01:01:00Z start 400 nginx web\n"
+
+pub const file_options =
+  "--advisories advisories --programs programs --packages packages --processes processes"
+
+// Adds a file, or replaces the one that has this name.
+pub fn Files.with_file(self, name: Str, contents: Str) -> Files {
+  var files = copy self
+  files.others.push((name, contents))
+  files
+}
+
+// Runs the command on these files, with `options` after those that name the usual four.
+pub fn Files.run(self, options: Str = "") -> CommandResult {
+  var outcome: CommandResult? = none
+  @on_new_machine(() => { outcome = run_command("{file_options} {options}") })
+  outcome else panic("the command has run")
+}
+
+// Runs `scene` on a simulated machine that has just these files.
+pub fn Files.on_new_machine(self, scene: fn()) {
+  scenarios.run(main, autostart: false, () => {
+    write_file("advisories", @advisories)
+    write_file("programs", @programs)
+    write_file("packages", @packages)
+    write_file("processes", @processes)
+    for (name, contents) in @others { write_file(name, contents) }
+    scene()
+  })
+}
+
+// The files of example/.
+pub fn example() -> Files {
+  Files {
+    advisories: advisories.utf8_lossy(),
+    programs: programs.utf8_lossy(),
+    packages: packages.utf8_lossy(),
+    processes: processes.utf8_lossy(),
+  }
+}
 
 const inputs =
   "--advisories advisories --programs programs --packages packages --processes processes"
@@ -21,48 +73,6 @@ fn with_example(scene: fn()) {
     write_file("packages", packages)
     write_file("processes", processes)
     scene()
-  })
-}
-
-test "the example gives its report, and exits with 1" with scenarios {
-  with_example(() => {
-    expect run_command(inputs)
-      == CommandResult { exit_code: 1, stdout: example_report.utf8_lossy() }
-  })
-}
-
-test "later logs can fix everything, and --at looks back before them" with scenarios {
-  with_example(() => {
-    write_file("packages2", "2026-03-08T00:00:00Z remove libxml2\n")
-    write_file("processes2", "2026-03-09T00:00:00Z reboot\n")
-    command = "{inputs} --packages packages2 --processes processes2"
-
-    latest = run_command(command)
-    expect latest.exit_code == 0 and latest.stderr == ""
-    expect latest.stdout.starts_with("Fixed as of 2026-03-09T00:00:00Z: 3 of 3 advisories\n")
-
-    earlier = run_command("{command} --at 2026-03-09T00:30:00+01:00")
-    expect earlier.exit_code == 1
-    expect earlier.stdout.starts_with("Fixed as of 2026-03-08T23:30:00Z: 2 of 3 advisories\n")
-  })
-}
-
-test "--copies lists what every process held at that time" with scenarios {
-  with_example(() => {
-    run = run_command("{inputs} --copies --at 2026-03-03T10:01:00Z")
-    expect run.stdout.cut_text("Copies held by ").1 == """
-      4 running processes
-
-        PID  SERVICE  PROGRAM  LIBRARY  HOLDS
-        400  web      nginx    libssl3  3.0.9-1
-        400  web      nginx    zlib1g   1:1.2.13-2
-        401  web      nginx    libssl3  3.0.9-1
-        401  web      nginx    zlib1g   1:1.2.13-2
-        410  ssh      sshd     libssl3  3.0.9-1
-        410  ssh      sshd     zlib1g   1:1.2.13-2
-        900  mail     postfix  libssl3  3.0.14-1
-
-      """
   })
 }
 
@@ -204,71 +214,8 @@ test "process logs that begin after the fix, or after the report's time, are war
   })
 }
 
-fn refused(message: Str) -> CommandResult {
+pub fn refused(message: Str) -> CommandResult {
   CommandResult { exit_code: 2, stderr: "holdouts: {message}\n" }
-}
-
-test "bad input gives no report, and exits with 2" with scenarios {
-  with_example(() => {
-    expect run_command("{inputs} --packages x") == refused("\"x\": no such file or folder")
-    expect run_command("{inputs} --at noon").exit_code == 2
-    expect run_command("{inputs} --advisories advisories").exit_code == 2
-    expect run_command(inputs.replace("--packages packages ", "")).exit_code == 2
-
-    write_file("processes", "2026-03-01T00:00:00Z start 1 cron\n")
-    expect run_command(inputs) == refused("processes:1: cron isn't in the list of programs")
-    write_file("processes", "# nothing\n")
-    expect run_command(inputs) == refused("the process logs have no records")
-  })
-}
-
-test "a list with no advisories is refused" with scenarios {
-  with_example(() => {
-    write_file("advisories", each("", "# NAME PUBLISHED LIBRARY FIXED_VERSION\n"))
-    expect run_command(inputs) == refused("the list of advisories is empty")
-  })
-}
-
-test "a bad line stops the report, wherever it is and whatever --at says" with scenarios {
-  (name, contents) = each(
-    ("advisories", advisories),
-    ("programs", programs),
-    ("packages", packages),
-    ("processes", processes),
-  )
-  bad_line = if name == "programs" { "cron \u{7}" } else { "2026-03-01T00:00:00Z restart web" }
-  lines = contents.utf8_lossy().lines().map(line => "{line}\n")
-  with_example(
-    () => for index in 0..=lines.size {
-      write_file(name, lines[..index].join("") + "{bad_line}\n" + lines[index..].join(""))
-      run = run_command("{inputs} --at 2026-02-02T00:00:00Z")
-      expect run.exit_code == 2 and run.stdout == ""
-      expect run.stderr.starts_with("holdouts: {name}:{index + 1}: ")
-    }
-  )
-}
-
-test "--at takes the same range of times as the logs do" with scenarios {
-  with_example(() => {
-    for at in ["0000-01-01T00:00:00Z", "9999-12-31T23:59:59.999999Z"] {
-      expect run_command("{inputs} --at {at}").stdout.starts_with("Fixed as of {at}: ")
-    }
-
-    for at in [
-      "0000-01-01T00:00:00+23:59", "0000-01-01T00:00:59.9999+00:01", "9999-12-31T23:59:59-23:59",
-    ] {
-      expect run_command("{inputs} --at {at}")
-        == refused("--at: must be in the years 0 to 9999, in UTC (see --help)")
-    }
-  })
-}
-
-test "a reader that goes away ends the tool with 141" with scenarios {
-  with_example(() => {
-    process = start_command(inputs)
-    process.close_output()
-    expect process.wait_for_exit(1m) == 141
-  })
 }
 
 fn run_case(case: Case) -> CommandResult {
@@ -367,9 +314,6 @@ data Inputs {
   packages: Text = "2026-03-01T00:00:00Z install ssl 3.0.9-1\n{ssl_fix}",
   processes: Text = "{early_start}2026-03-03T07:00:00Z start 400 nginx web\n",
 }
-
-const ssl_fix = "2026-03-03T06:00:00Z upgrade ssl 3.0.14-1\n"
-const early_start = "2026-03-01T01:00:00Z reboot\n2026-03-01T01:01:00Z start 400 nginx web\n"
 
 fn Inputs.run(self, options: Str = "") -> CommandResult {
   write_file("advisories", @advisories)
@@ -900,18 +844,6 @@ test "an empty plan is just its heading, and a warning still gives 4" with scena
 
     expect run.exit_code == 4 and run.stderr.contains("spelling")
     expect run.stdout == "Plan as of 2026-03-03T06:00:00Z: 0 steps, 0 late\n"
-  })
-}
-
-test "a bad deadline is refused, with or without --plan" with scenarios {
-  with_example(() => {
-    machine = Inputs {
-      advisories: "ADV-1 2026-03-02T09:00:00Z ssl 3.0.14-1 7\n",
-      processes: early_start,
-    }
-
-    expect machine.run(each("--plan", ""))
-      == refused("advisories:1: '7' isn't a deadline such as 7d or 48h")
   })
 }
 
