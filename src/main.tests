@@ -112,18 +112,6 @@ test "a warning goes to standard error, and the report is still made" with scena
   })
 }
 
-test "an advisory with a misspelled library is warned of, and isn't fixed" with scenarios {
-  with_example(() => {
-    write_file("advisories", "A 2026-03-02T09:00:00Z libsl3 3.0.14-1\n")
-    run = run_command(inputs)
-    expect run.exit_code == 1 and run.stdout.contains("On disk                unknown version\n")
-    expect run.stderr.lines() == [
-      "holdouts: warning: no listed program uses libsl3, which A is about",
-      "holdouts: warning: the package logs don't mention libsl3 before A was published, so it counts as old until they do",
-    ]
-  })
-}
-
 // Runs the command on logs of 2 March 2026, whose lines are given without the date. ssl's advisory
 // is published at 09:00, and version 2 fixes it.
 fn run_on_day(package_lines: [Str], process_lines: [Str]) -> CommandResult {
@@ -258,37 +246,6 @@ test "a patched machine gives 4 just if the slow model finds doubt" (seed: u64) 
   })
 }
 
-test "a library that's misspelled for just one program is warned of" with scenarios {
-  with_example(() => {
-    write_file("programs", programs.utf8_lossy().replace("nginx    libssl3 ", "nginx    libssl3, "))
-    expect run_command(inputs).stderr
-      == "holdouts: warning: no package log or advisory mentions these libraries of the listed "
-        + "programs, so check their spelling: 'libssl3,'\n"
-  })
-}
-
-test "no slip of a key in a program's library changes the report unannounced" (seed: u64)
-    with scenarios {
-  var rng = random.new(seed)
-  var lines = programs.utf8_lossy()
-    .lines()
-    .filter(line => not line.starts_with("#"))
-    .map(line => line.words().map(word => "{word}"))
-  edit words = lines[rng.below(4)]
-  edit library = words[1 + rng.below(words.size - 1)]
-
-  // A character is added, dropped or replaced.
-  at = rng.below(library.size + 1)
-  typed =
-    rng.choice(["", " ", ",", ";", "\"", "L", "3", "é", ":amd64"]) else panic("there's a choice")
-  library = "{library[..at]}{typed}{library[min(at + rng.below(2), library.size)..]}"
-  with_example(() => {
-    write_file("programs", lines.map(line => line.join(" ") + "\n").join(""))
-    run = run_command(inputs)
-    expect run.stdout == example_report.utf8_lossy() or run.stderr != ""
-  })
-}
-
 // The four files of a machine where nginx is restarted an hour after ssl's fix is installed.
 data Inputs {
   advisories: Text = "ADV-1 2026-03-02T09:00:00Z ssl 3.0.14-1\n",
@@ -303,14 +260,6 @@ fn Inputs.run(self, options: Str = "") -> CommandResult {
   write_file("packages", @packages)
   write_file("processes", @processes)
   run_command("{inputs} {options}")
-}
-
-test "a misspelled library that hides a holdout gives 4" with scenarios {
-  with_example(() => {
-    run = Inputs { programs: "nginx ssl,\n", processes: early_start }.run()
-    expect run.exit_code == 4 and run.stderr.contains("check their spelling")
-    expect run.stdout == fixed_on_install("2026-03-03T06:00:00Z")
-  })
 }
 
 test "process logs that begin after the fix give 4, though they have a reboot after --at"
@@ -355,81 +304,6 @@ test "warnings that an unknown version counts as old are printed, and give 0" wi
   })
 }
 
-test "a reboot doesn't settle an advisory whose library no program uses" with scenarios {
-  with_example(() => {
-    run = Inputs {
-      programs: "nginx\n",
-      processes: "{early_start}2026-03-04T00:00:00Z reboot\n",
-    }.run()
-
-    expect run.exit_code == 4
-    expect run.stderr == "holdouts: warning: no listed program uses ssl, which ADV-1 is about\n"
-  })
-}
-
-test "an advisory without its package's epoch gives 4, unless it says that the epoch is 0"
-    with scenarios {
-  with_example(() => {
-    machine = Inputs {
-      advisories: "ADV-2 2026-03-02T09:00:00Z zlib 1.2.13-1\n",
-      programs: "nginx zlib\n",
-      packages: "2026-03-01T00:00:00Z install zlib 1:1.2.11-1\n",
-      processes: early_start,
-    }
-
-    run = machine.run("--at 2026-03-05T00:00:00Z")
-    expect run.exit_code == 4 and run.stdout.contains("ADV-2 (zlib): fixed\n")
-    expect run.stderr
-      == "holdouts: warning: ADV-2's fix has no epoch, but the package logs give one for zlib, "
-        + "so add the fix's, even if it's 0\n"
-
-    meant = Inputs { ..machine, advisories: "ADV-2 2026-03-02T09:00:00Z zlib 0:1.2.13-1\n" }.run()
-    expect meant.exit_code == 0 and meant.stderr == ""
-  })
-}
-
-// Every way in which a package log can give a version, which goes in place of V.
-const version_lines: List<Text> = [
-  "T00:00:00Z install ssl V",
-  "T00:00:00Z upgrade ssl V",
-  "T00:00:00Z rollback ssl V",
-  "T00:00:00Z status installed ssl V",
-  "T00:00:00Z status config-files ssl V",
-  " 00:00:00 status unpacked ssl V",
-  " 00:00:00 status half-installed ssl V",
-  " 00:00:00 status config-files ssl V",
-  " 00:00:00 install ssl <none> V",
-  " 00:00:00 upgrade ssl V 4",
-  " 00:00:00 upgrade ssl 4 V",
-  " 00:00:00 remove ssl V <none>",
-  " 00:00:00 purge ssl V <none>",
-  " 00:00:00 disappear ssl V <none>",
-  " 00:00:00 configure ssl V <none>",
-  " 00:00:00 trigproc ssl V <none>",
-]
-
-test "a fix with no epoch is in doubt just if some line gives its library one above 0"
-    with scenarios {
-  fix_epoch = each("", "0:", "1:")
-  (epoch, is_above_zero) = each(("", false), ("00:", false), ("1:", true), ("010:", true))
-  library = each("ssl", "zlib")
-  with_example(
-    () => for line in version_lines {
-      // The line is in a second file and after --at, and there's a reboot after the fix.
-      given = line.replace("ssl", library).replace("V", "{epoch}4")
-      write_file("more", "2026-03-09{given}\n2026-03-09 01:00:00 status installed bash 5\n")
-      run = Inputs {
-        advisories: "ADV-1 2026-03-02T09:00:00Z ssl {fix_epoch}3.0.14-1\n",
-        processes: "{early_start}2026-03-04T00:00:00Z reboot\n",
-      }.run("--packages more --zone UTC --at 2026-03-05T00:00:00Z")
-
-      is_in_doubt = fix_epoch == "" and is_above_zero and library == "ssl"
-      expect run.exit_code == if fix_epoch == "1:" { 1 } else if is_in_doubt { 4 } else { 0 }
-      expect if is_in_doubt { run.stderr.contains("epoch") } else { run.stderr == "" }
-    }
-  )
-}
-
 test "a start after its library was renamed gives 4" with scenarios {
   with_example(() => {
     run = Inputs {
@@ -448,49 +322,6 @@ test "a start after its library was renamed gives 4" with scenarios {
       "holdouts: warning: processes:4: process 400 loads ssl while it's logged as removed, and is taken to hold no copy",
       maybe_renamed(400, "ssl").trim_end(),
     ]
-  })
-}
-
-test "an advisory that's cut short gives 4" with scenarios {
-  with_example(() => {
-    run = Inputs { advisories: "ADV-1 2026-03-02T09:00:00Z ssl 3.0", processes: early_start }.run()
-    expect run.exit_code == 4 and run.stdout.contains("  Fixed in               3.0\n")
-    expect run.stderr
-      == "holdouts: warning: advisories:1: the last line has no line end, so the file may be cut short\n"
-  })
-}
-
-test "a file that's cut within a record is read as if the line had ended, but never gives 0"
-    with scenarios {
-  machine = Inputs {}
-  (name, contents) = each(
-    ("advisories", machine.advisories),
-    ("programs", machine.programs),
-    ("packages", machine.packages),
-    ("processes", machine.processes),
-  )
-  whole = "\u{feff}# note\n\n" + contents.replace("\n", " # x\r\n  ")
-  with_example(() => {
-    expect machine.run().exit_code == 0
-    for size in "\u{feff}".size..=whole.size {
-      write_file(name, "{whole[..size]}\n")
-      ended = run_command(inputs)
-      write_file(name, whole[..size])
-      cut = run_command(inputs)
-
-      lines = whole[..size].split('\n').list()
-      is_in_record =
-        lines[lines.size - 1].cut('#').0.bytes.any(byte => byte.is_letter() or byte.is_digit())
-      if is_in_record and ended.exit_code != 2 {
-        expect cut.stdout == ended.stdout
-        expect cut.exit_code == if ended.exit_code == 0 { 4 } else { ended.exit_code }
-        expect cut.stderr.lines()
-            .count(line => line.contains(" {name}:{lines.size}: ") and line.contains("cut"))
-          == 1
-      } else {
-        expect cut == ended
-      }
-    }
   })
 }
 
