@@ -91,6 +91,11 @@ pub fn no_restart(name: Str) -> Text {
   "holdouts: warning: the plan has no restart for '{name}', so it's in its usual order\n"
 }
 
+pub fn maybe_renamed(pid: Int, library: Str) -> Text {
+  "holdouts: warning: running process {pid} has loaded {library}, which is logged as removed, "
+    + "so check whether it was renamed\n"
+}
+
 fn with_example(scene: fn()) {
   scenarios.run(main, autostart: false, () => {
     write_file("advisories", advisories)
@@ -98,93 +103,6 @@ fn with_example(scene: fn()) {
     write_file("packages", packages)
     write_file("processes", processes)
     scene()
-  })
-}
-
-test "a warning goes to standard error, and the report is still made" with scenarios {
-  with_example(() => {
-    write_file("more", "2026-03-07T18:00:00Z exit 7\n")
-    expect run_command("{inputs} --processes more") == CommandResult {
-      exit_code: 1,
-      stdout: example_report.utf8_lossy(),
-      stderr: "holdouts: warning: more:1: process 7 exits, but wasn't known to be running\n",
-    }
-  })
-}
-
-// Runs the command on logs of 2 March 2026, whose lines are given without the date. ssl's advisory
-// is published at 09:00, and version 2 fixes it.
-fn run_on_day(package_lines: [Str], process_lines: [Str]) -> CommandResult {
-  write_file("advisories", "A 2026-03-02T09:00:00Z ssl 2\n")
-  write_file("programs", "server ssl\n")
-  write_file("packages", package_lines.map(line => "2026-03-02T{line}\n").join(""))
-  write_file("processes", process_lines.map(line => "2026-03-02T{line}\n").join(""))
-  run_command(inputs)
-}
-
-test "a microsecond decides which copy a process gets, whatever the offsets" with scenarios {
-  // Both are in the second of the change, so the one that reads as fixed is in doubt.
-  (started, exit_code) = each(("11:00:00.499999+01:00", 1), ("09:00:00.500001-01:00", 4))
-  with_example(() => {
-    run = run_on_day(
-      ["08:00:00Z install ssl 1", "10:00:00.5Z upgrade ssl 2"],
-      ["{started} start 1 server"],
-    )
-    expect run.exit_code == exit_code
-  })
-}
-
-test "a start is warned of for the rest of the second in which its library changed" with scenarios {
-  (change, other_warnings) = each(
-    ("10:00:00Z upgrade ssl 2", ""),
-    (
-      "10:00:00Z remove ssl",
-      "holdouts: warning: processes:2: process 1 loads ssl while it's logged as removed, and is taken to hold no copy\n"
-        + maybe_renamed(1, "ssl"),
-    ),
-  )
-  changes: List<Str> = ["08:00:00Z install ssl 1", change]
-  with_example(() => {
-    expect run_on_day(changes, ["10:00:00.999Z start 1 server"]).stderr
-      .contains("processes:1: process 1 loads ssl in the second that it changed")
-    expect run_on_day(changes, ["08:00:00Z reboot", "10:00:01Z start 1 server"]).stderr
-      == other_warnings
-  })
-}
-
-test "a start that's logged just before a rollback, in the same second, is warned of"
-    with scenarios {
-  with_example(() => {
-    run = run_on_day(
-      ["08:00:00Z install ssl 2", "10:00:00.5Z rollback ssl 1", "11:00:00Z upgrade ssl 2"],
-      ["08:00:00Z reboot", "10:00:00Z start 1 server"],
-    )
-    expect run.stderr
-      == "holdouts: warning: processes:2: process 1 loads ssl in the second that "
-        + "it changed, and is taken to come before the change\n"
-  })
-}
-
-test "package logs that begin late, or are out of order, are warned of" with scenarios {
-  reboot: List<Str> = ["12:00:00Z reboot"]
-  with_example(() => {
-    expect run_on_day(["09:00:00Z install ssl 2"], reboot).stderr == ""
-    expect run_on_day(["09:00:01Z install ssl 2"], reboot).stderr
-      .contains("the package logs don't mention ssl before A was published")
-    expect run_on_day(["10:00:00Z upgrade ssl 2", "08:00:00Z install ssl 1"], reboot).stderr
-      .contains("packages:2: time goes backward here")
-  })
-}
-
-test "process logs that begin after the fix, or after the report's time, are warned of"
-    with scenarios {
-  with_example(() => {
-    run = run_on_day(["08:00:00Z install ssl 1", "10:00:00Z upgrade ssl 2"], ["12:00:00Z reboot"])
-    expect run.stderr
-      == "holdouts: warning: packages:2: the fix for A comes before the process logs "
-        + "begin, so its wait for a restart may be too short\n"
-    expect run_command("{inputs} --at 2026-03-02T11:00:00Z").stderr
-      == "holdouts: warning: the process logs begin after the report's time, so they show no holdouts\n"
   })
 }
 
@@ -260,154 +178,6 @@ fn Inputs.run(self, options: Str = "") -> CommandResult {
   write_file("packages", @packages)
   write_file("processes", @processes)
   run_command("{inputs} {options}")
-}
-
-test "process logs that begin after the fix give 4, though they have a reboot after --at"
-    with scenarios {
-  with_example(() => {
-    late = "2026-03-04T01:00:00Z start 400 nginx web\n2026-03-06T00:00:00Z reboot\n"
-    run = Inputs { processes: late }.run("--at 2026-03-05T00:00:00Z")
-    expect run.exit_code == 4 and run.stderr.contains("before the process logs begin")
-    expect run.stdout == fixed_on_install("2026-03-05T00:00:00Z")
-  })
-}
-
-test "process logs that begin after the report's time give 4" with scenarios {
-  with_example(() => {
-    run = Inputs { processes: "2026-03-06T00:00:00Z reboot\n" }.run("--at 2026-03-05T00:00:00Z")
-    expect run.exit_code == 4 and run.stderr.contains("begin after the report's time")
-    expect run.stdout == fixed_on_install("2026-03-05T00:00:00Z")
-  })
-}
-
-test "warnings that a reboot has settled are printed, and give 0" with scenarios {
-  with_example(() => {
-    late = """
-      2026-03-04T00:00:00Z exit 77
-      2026-03-04T01:00:00Z reboot
-      2026-03-04T01:01:00Z start 400 nginx web
-
-      """
-    run = Inputs { processes: late }.run()
-    expect run.exit_code == 0 and run.stdout == fixed_on_install("2026-03-04T01:01:00Z")
-    expect run.stderr.contains("before the process logs begin")
-    expect run.stderr.contains("process 77 exits")
-  })
-}
-
-test "warnings that an unknown version counts as old are printed, and give 0" with scenarios {
-  with_example(() => {
-    run = Inputs { packages: ssl_fix }.run()
-    expect run.exit_code == 0
-    expect run.stdout.contains("  web      1h                  fixed at 2026-03-03T07:00:00Z\n")
-    expect run.stderr.contains("so it counts as old") and run.stderr.contains("copies count as old")
-  })
-}
-
-test "a start after its library was renamed gives 4" with scenarios {
-  with_example(() => {
-    run = Inputs {
-      packages: """
-        2026-02-01T00:00:00Z install ssl 3.0.9-1
-        2026-02-02T00:00:00Z remove ssl
-        2026-02-02T00:00:00Z install sslt64 3.0.9-2
-
-        """,
-      processes: "2026-02-01T01:00:00Z reboot\n2026-02-03T01:00:00Z start 300 nginx web\n{early_start}",
-    }.run("--at 2026-03-05T00:00:00Z")
-
-    expect run.exit_code == 4 and run.stdout.contains("ADV-1 (ssl): fixed\n")
-    expect run.stderr.lines() == [
-      "holdouts: warning: processes:2: process 300 loads ssl while it's logged as removed, and is taken to hold no copy",
-      "holdouts: warning: processes:4: process 400 loads ssl while it's logged as removed, and is taken to hold no copy",
-      maybe_renamed(400, "ssl").trim_end(),
-    ]
-  })
-}
-
-// libssl3 was renamed, and only nginx is still listed with the old name.
-fn half_renamed(process_log: Str) -> Inputs {
-  Inputs {
-    advisories: "ADV-1 2026-03-02T00:00:00Z libssl3t64 3.0.14-1\n",
-    programs: "nginx libssl3\npostfix libssl3t64\n",
-    packages: """
-      2026-02-01T00:00:00Z install libssl3 3.0.9-1
-      2026-02-20T00:00:00Z remove libssl3
-      2026-02-20T00:00:00Z install libssl3t64 3.0.9-2
-      2026-03-03T00:00:00Z upgrade libssl3t64 3.0.14-1
-
-      """,
-    processes: process_log,
-  }
-}
-
-fn half_renamed_report(as_of: Str) -> Text {
-  """
-    Fixed as of {as_of}: 1 of 1 advisory
-
-    ADV-1 (libssl3t64): fixed
-      Published              2026-03-02T00:00:00Z
-      Fixed in               3.0.14-1
-      On disk                3.0.14-1
-      Wait for installation  1d
-      Wait for a restart     0s
-
-      WHEN                  EVENT               RESULT
-      2026-03-03T00:00:00Z  3.0.14-1 installed  fixed
-
-    """
-}
-
-fn maybe_renamed(pid: Int, library: Str) -> Text {
-  "holdouts: warning: running process {pid} has loaded {library}, which is logged as removed, "
-    + "so check whether it was renamed\n"
-}
-
-test "a half-finished rename gives 4, if a process started after it" with scenarios {
-  machine = half_renamed("2026-03-01T08:00:00Z reboot\n2026-03-01T08:00:01Z start 400 nginx web\n")
-  with_example(() => {
-    expect machine.run() == CommandResult {
-      exit_code: 4,
-      stdout: half_renamed_report("2026-03-03T00:00:00Z"),
-      stderr: maybe_renamed(400, "libssl3"),
-    }
-  })
-}
-
-test "a half-finished rename gives 4 until a process from before it has ended" with scenarios {
-  var machine = half_renamed("""
-    2026-02-10T08:00:00Z reboot
-    2026-02-10T08:00:01Z start 400 nginx web
-    2026-03-04T00:00:00Z start 420 postfix mail
-
-    """)
-  in_doubt = CommandResult {
-    exit_code: 4,
-    stdout: half_renamed_report("2026-03-04T00:00:00Z"),
-    stderr: maybe_renamed(400, "libssl3"),
-  }
-
-  with_example(() => {
-    expect machine.run() == in_doubt
-
-    machine.processes += "2026-03-05T00:00:00Z exit 400\n"
-    expect machine.run()
-      == CommandResult { exit_code: 0, stdout: half_renamed_report("2026-03-05T00:00:00Z") }
-    expect machine.run("--at 2026-03-04T00:00:00Z") == in_doubt
-  })
-}
-
-test "a library that's listed three times for a program gets one warning" with scenarios {
-  machine = Inputs {
-    programs: "nginx ssl\n".repeat(3),
-    processes: "{early_start}2026-03-03T06:00:00Z start 400 nginx web\n",
-  }
-
-  with_example(() => {
-    expect machine.run().stderr
-      == "holdouts: warning: processes:3: process 400 loads ssl in the second that it changed, "
-        + "and is taken to come after the change\n"
-  })
 }
 
 test "naming a library again, for a program or in a reload, changes nothing that's printed" (
