@@ -1,10 +1,11 @@
-// A slow model of the whole command, for main.tests. It makes up the input files, and works out the
-// report and the plan from model.tests, without any of the program's own code.
+// A slow model of the whole command, for command/against_model.tests. It makes up the input files,
+// and works out the report and the plan from model.tests, without any of the program's own code.
 import random
+import ./main { Files }
 import ./model { Few, Flaw, Library, Service, Step, hour_after, missing_process, on_disk, running }
 
 // In a tie, the files' records are taken in this order.
-type LogFile = packages1 | packages2 | processes1 | processes2
+type LogFile = packages | packages2 | processes | processes2
 
 data Entry { log: LogFile, hour: Int, step: Step }
 
@@ -17,8 +18,8 @@ fn pick<T: Copy>(edit rng: random.Rng, choices: [T]) -> T { choices[rng.below(ch
 
 fn few(edit rng: random.Rng) -> Few { rng.below(3) + 1 }
 
-const package_logs: [LogFile; 2] = [:packages1, :packages2]
-const process_logs: [LogFile; 2] = [:processes1, :processes2]
+const package_logs: [LogFile; 2] = [:packages, :packages2]
+const process_logs: [LogFile; 2] = [:processes, :processes2]
 
 fn logs_for(step: Step) -> [LogFile; 2] {
   if step is :install(_, _) | :remove(_) { package_logs } else { process_logs }
@@ -53,8 +54,8 @@ pub fn Case.random(edit rng: random.Rng) -> Case {
 
   var entries = List.filled_by(rng.below(40), _ => random_entry(edit rng))
 
-  // Process logs with no records are refused, which main.tests tries by itself.
-  entries.push(Entry { log: :processes1, hour: few(edit rng), step: :run_server(1, none) })
+  // Process logs with no records are refused, which command/refusals.tests tries by itself.
+  entries.push(Entry { log: :processes, hour: few(edit rng), step: :run_server(1, none) })
   Case { flaws, entries, until: if rng.below(2) == 0 { none } else { rng.below(last_hour + 3) } }
 }
 
@@ -73,7 +74,7 @@ pub fn Case.random_patched(edit rng: random.Rng) -> Case {
       :install(library, few(edit rng))
     }
 
-    if rng.below(8) > 0 { case.add(:packages1, 1, baseline) }
+    if rng.below(8) > 0 { case.add(:packages, 1, baseline) }
     if rng.below(8) > 0 { case.add(:packages2, last_hour + 1, :install(library, 3)) }
   }
 
@@ -122,25 +123,30 @@ fn Entry.line(self) -> Text {
   "{time_text(@hour)} {words}\n"
 }
 
-pub fn Case.files(self) -> Map<Text, Text> {
-  var files = Map<Text, Text>()
-  files["programs"] = "server ssl zlib\nshell\n"
-  for index, flaw in @flaws {
-    deadline = flaw.deadline.map(hours => " {hours}h") else ""
-    files.get_or_insert("advisories", "")
-      .add("A{index} {time_text(flaw.published)} {flaw.library.name} {flaw.fix}{deadline}\n")
-  }
-
-  for log in LogFile.all {
-    files[log.name] = @entries.filter(entry => entry.log == log).map(entry => entry.line()).join("")
-  }
-
-  files
+fn Case.log_text(self, log: LogFile) -> Text {
+  @entries.filter(entry => entry.log == log).map(entry => entry.line()).join("")
 }
 
-pub fn Case.command(self) -> Text {
-  "--advisories advisories --programs programs --packages packages1 --packages packages2 "
-    + "--processes processes1 --processes processes2"
+pub fn Case.files(self) -> Files {
+  var advisories = ""
+  for index, flaw in @flaws {
+    deadline = flaw.deadline.map(hours => " {hours}h") else ""
+    advisories.add(
+      "A{index} {time_text(flaw.published)} {flaw.library.name} {flaw.fix}{deadline}\n"
+    )
+  }
+
+  Files {
+    advisories,
+    programs: "server ssl zlib\nshell\n",
+    packages: @log_text(:packages),
+    processes: @log_text(:processes),
+    others: [("packages2", @log_text(:packages2)), ("processes2", @log_text(:processes2))],
+  }
+}
+
+pub fn Case.options(self) -> Text {
+  "--packages packages2 --processes processes2"
     + if @until is some(hour) { " --at {time_text(hour)}" } else { "" }
 }
 
