@@ -59,6 +59,15 @@ pub fn example() -> Files {
   }
 }
 
+// ssl's fix, version 2, is installed on 3 March, a day after its advisory.
+pub fn patched_on_the_3rd(processes: Str) -> Files {
+  Files {
+    advisories: "ADV-1 2026-03-02T00:00:00Z ssl 2\n",
+    packages: "2026-03-01T00:00:00Z install ssl 1\n2026-03-03T00:00:00Z upgrade ssl 2\n",
+    processes,
+  }
+}
+
 pub fn refused(message: Str) -> CommandResult {
   CommandResult { exit_code: 2, stderr: "holdouts: {message}\n" }
 }
@@ -80,6 +89,26 @@ pub fn fixed_on_install(as_of: Str) -> Text {
 
     """
 }
+
+// The report on `patched_on_the_3rd`, if web holds the old copy until a reboot on the 5th.
+pub const fixed_by_reboot = """
+  Fixed as of 2026-03-05T00:00:00Z: 1 of 1 advisory
+
+  ADV-1 (ssl): fixed
+    Published              2026-03-02T00:00:00Z
+    Fixed in               2
+    On disk                2
+    Wait for installation  1d
+    Wait for a restart     2d
+
+    WHEN                  EVENT        RESULT
+    2026-03-03T00:00:00Z  2 installed  patched but still running
+    2026-03-05T00:00:00Z  reboot       fixed
+
+    SERVICE  WAIT FOR A RESTART  STATE
+    web      2d                  fixed at 2026-03-05T00:00:00Z
+
+  """
 
 pub fn no_restart(name: Str) -> Text {
   "holdouts: warning: the plan has no restart for '{name}', so it's in its usual order\n"

@@ -1,7 +1,7 @@
 // A package log that's a dpkg.log.
 import server/scenarios { CommandResult }
 import ../dpkg_model { Job, lines_of_jobs }
-import ../main { Files, example, refused }
+import ../main { Files, example, fixed_by_reboot, patched_on_the_3rd, refused }
 
 // What's on disk, and when
 
@@ -208,6 +208,36 @@ test "a dpkg.log gives the same report and plan wherever it's split, unless a fi
 }
 
 // Local times
+
+// Berlin's clocks show 02:30 twice on that day.
+fn run_with_repeated_time(line: Str) -> CommandResult {
+  var files = patched_on_the_3rd("""
+    2026-03-01T01:00:00Z reboot
+    2026-03-01T02:00:00Z start 400 nginx web
+    2026-03-05T00:00:00Z reboot
+
+    """)
+  files.packages = """
+    2026-03-01 01:00:00 status installed ssl 1
+    2026-03-03 01:00:00 status installed ssl 2
+    2026-10-25 02:30:00 {line}
+
+    """
+  files.run("--zone Europe/Berlin")
+}
+
+test "a repeated local time is refused on a line that adds a record, even one that changes nothing"
+    with scenarios {
+  expect run_with_repeated_time("status installed ssl 2") == refused(
+    "packages:3: the clocks changed around this time, so write it with an offset, "
+      + "as in 2026-10-25T02:30:00+01:00"
+  )
+}
+
+test "a repeated local time is accepted on a line that adds no record" with scenarios {
+  expect run_with_repeated_time("startup packages configure")
+    == CommandResult { exit_code: 0, stdout: fixed_by_reboot }
+}
 
 test "a dpkg.log is accepted once its repeated hour is rewritten with an offset" with scenarios {
   files = Files {

@@ -1,7 +1,8 @@
 // The warnings about records that are missing, or whose order is in doubt.
 import server/scenarios { CommandResult }
 import ../main {
-  Files, early_start, example, example_report, fixed_on_install, maybe_renamed, ssl_fix,
+  Files, early_start, example, example_report, fixed_by_reboot, fixed_on_install, maybe_renamed,
+  patched_on_the_3rd, ssl_fix,
 }
 
 // Logs of 2 March 2026, whose lines are given without the date. ssl's advisory is published at
@@ -24,6 +25,39 @@ test "a warning goes to standard error, and the report is still made" with scena
     stdout: example_report.utf8_lossy(),
     stderr: "holdouts: warning: more:1: process 7 exits, but wasn't known to be running\n",
   }
+}
+
+test "a fork that reuses a holdout's id ends it, and gives 4" with scenarios {
+  run = patched_on_the_3rd("""
+    2026-03-01T01:00:00Z reboot
+    2026-03-01T02:00:00Z start 400 nginx web
+    2026-03-04T00:00:00Z start 500 nginx web
+    2026-03-04T06:00:00Z fork 500 400
+
+    """)
+    .run()
+
+  expect run.exit_code == 4
+  expect run.stderr
+    == "holdouts: warning: processes:4: id 400 is reused, so its earlier process is taken to end here\n"
+  expect run.stdout == """
+    Fixed as of 2026-03-04T06:00:00Z: 1 of 1 advisory
+
+    ADV-1 (ssl): fixed
+      Published              2026-03-02T00:00:00Z
+      Fixed in               2
+      On disk                2
+      Wait for installation  1d
+      Wait for a restart     1d 6h
+
+      WHEN                  EVENT                   RESULT
+      2026-03-03T00:00:00Z  2 installed             patched but still running
+      2026-03-04T06:00:00Z  process 500 forked 400  fixed
+
+      SERVICE  WAIT FOR A RESTART  STATE
+      web      1d 6h               fixed at 2026-03-04T06:00:00Z
+
+    """
 }
 
 test "warnings that a reboot has settled are printed, and give 0" with scenarios {
@@ -50,6 +84,20 @@ test "package logs that begin late, or are out of order, are warned of" with sce
   expect on_one_day(["10:00:00Z upgrade ssl 2", "08:00:00Z install ssl 1"], reboot)
     .run().stderr
     .contains("packages:2: time goes backward here")
+}
+
+test "a reboot doesn't settle the warning that records are out of order" with scenarios {
+  files = patched_on_the_3rd("""
+    2026-03-01T02:00:00Z start 400 nginx web
+    2026-03-01T01:00:00Z reboot
+    2026-03-05T00:00:00Z reboot
+
+    """)
+  expect files.run() == CommandResult {
+    exit_code: 4,
+    stdout: fixed_by_reboot,
+    stderr: "holdouts: warning: processes:2: time goes backward here, so the records were sorted by time\n",
+  }
 }
 
 test "warnings that an unknown version counts as old are printed, and give 0" with scenarios {

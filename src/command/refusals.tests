@@ -1,6 +1,6 @@
 // Input that gives no report. A dpkg.log's refusals are in dpkg_log.tests.
 import server/scenarios { run_command }
-import ../main { Files, early_start, example, file_options, refused }
+import ../main { Files, early_start, example, file_options, patched_on_the_3rd, refused }
 
 test "bad input gives no report, and exits with 2" with scenarios {
   var files = example()
@@ -48,4 +48,17 @@ test "a bad deadline is refused, with or without --plan" with scenarios {
 
   expect files.run(each("--plan", ""))
     == refused("advisories:1: '7' isn't a deadline such as 7d or 48h")
+}
+
+test "a fork by a process that a reboot has ended is refused" with scenarios {
+  files = patched_on_the_3rd("""
+    2026-03-01T01:00:00Z reboot
+    2026-03-01T02:00:00Z start 400 nginx web
+    2026-03-04T00:00:00Z reboot
+    2026-03-04T01:00:00Z fork 400 401
+
+    """)
+  expect files.run() == refused(
+    "processes:4: process 400 isn't running, so the record of its start or fork is missing"
+  )
 }
