@@ -33,21 +33,27 @@ pub fn Files.with_file(self, name: Str, contents: Str) -> Files {
 // Runs the command on these files, with `options` after those that name the usual four.
 pub fn Files.run(self, options: Str = "") -> CommandResult {
   var outcome: CommandResult? = none
-  @on_new_machine(() => { outcome = run_command("{file_options} {options}") })
+  on_new_machine(() => {
+    @write()
+    outcome = run_written(options)
+  })
+
   outcome else panic("the command has run")
 }
 
-// Runs `scene` on a simulated machine that has just these files.
-pub fn Files.on_new_machine(self, scene: fn()) {
-  scenarios.run(main, autostart: false, () => {
-    write_file("advisories", @advisories)
-    write_file("programs", @programs)
-    write_file("packages", @packages)
-    write_file("processes", @processes)
-    for (name, contents) in @others { write_file(name, contents) }
-    scene()
-  })
+// These three are the parts of `Files.run`. A generated test that runs many commands calls them
+// itself, since it gets through more inputs on one machine.
+pub fn on_new_machine(scene: fn()) { scenarios.run(main, autostart: false, scene) }
+
+pub fn Files.write(self) {
+  write_file("advisories", @advisories)
+  write_file("programs", @programs)
+  write_file("packages", @packages)
+  write_file("processes", @processes)
+  for (name, contents) in @others { write_file(name, contents) }
 }
+
+pub fn run_written(options: Str) -> CommandResult { run_command("{file_options} {options}") }
 
 // The files of example/.
 pub fn example() -> Files {

@@ -2,7 +2,7 @@
 import random
 import server/scenarios
 import ../command_model { Case }
-import ../main { maybe_renamed, no_restart }
+import ../main { maybe_renamed, no_restart, on_new_machine, run_written }
 import ../model { Library }
 
 // The output, in the form that the model gives.
@@ -12,15 +12,15 @@ fn plain_lines(output: Str) -> List<Text> {
 
 fn expect_as_modeled(edit case: Case) {
   options = case.options()
-  var files = case.files()
-  var run = files.run(options)
+  case.files().write()
+  var run = run_written(options)
   while case.remove_refused_entry() is some(place) {
     expect run.exit_code == 2 and run.stdout == ""
     expect run.stderr.starts_with("holdouts: {place}: process ")
-    expect files.run("{options} --plan") == run
-    expect files.run("{options} --first web") == run
-    files = case.files()
-    run = files.run(options)
+    expect run_written("{options} --plan") == run
+    expect run_written("{options} --first web") == run
+    case.files().write()
+    run = run_written(options)
   }
 
   expect plain_lines(run.stdout) == case.report()
@@ -29,12 +29,12 @@ fn expect_as_modeled(edit case: Case) {
   expect run.stderr.lines().filter(line => line.contains("renamed")).map(line => "{line}\n")
     == case.loaded_but_removed().map(((library, pid)) => maybe_renamed(pid, library.name))
 
-  planned = files.run("{options} --plan")
+  planned = run_written("{options} --plan")
   expect plain_lines(planned.stdout) == case.plan()
   expect planned.exit_code == run.exit_code and planned.stderr == run.stderr
 
   for name in model.services + ["ssl"] {
-    reordered = files.run("{options} --first {name}")
+    reordered = run_written("{options} --first {name}")
     expect plain_lines(reordered.stdout) == case.plan(name)
     expect reordered.exit_code == run.exit_code
     has_restart = planned.stdout.contains(". Restart {name}\n")
@@ -44,16 +44,20 @@ fn expect_as_modeled(edit case: Case) {
 
 test "the report, the plan and the exit code agree with the slow model" (seed: u64) with scenarios {
   var rng = random.new(seed)
-  var case = Case.random(edit rng)
-  expect_as_modeled(edit case)
+  on_new_machine(() => {
+    var case = Case.random(edit rng)
+    expect_as_modeled(edit case)
+  })
 }
 
 test "a patched machine gives 4 just if the slow model finds doubt" (seed: u64) with scenarios {
   var rng = random.new(seed)
-  for _ in 0..5 {
-    var case = Case.random_patched(edit rng)
-    expect_as_modeled(edit case)
-  }
+  on_new_machine(() => {
+    for _ in 0..5 {
+      var case = Case.random_patched(edit rng)
+      expect_as_modeled(edit case)
+    }
+  })
 }
 
 fn with_libraries_twice(log: Str) -> Text {
@@ -78,8 +82,11 @@ test "naming a library again, for a program or in a reload, changes nothing that
     if other.0 == "processes2" { other.1 = with_libraries_twice(other.1) }
   }
 
-  for output in ["--copies", "--plan"] {
-    options = "{case.options()} {output}"
-    expect repeated.run(options) == case.files().run(options)
-  }
+  commands = ["--copies", "--plan"].map(option => "{case.options()} {option}")
+  on_new_machine(() => {
+    case.files().write()
+    once = commands.map(options => run_written(options))
+    repeated.write()
+    expect commands.map(options => run_written(options)) == once
+  })
 }

@@ -1,7 +1,9 @@
 // A package log that's a dpkg.log.
-import server/scenarios { CommandResult }
+import server/scenarios { CommandResult, write_file }
 import ../dpkg_model { Job, lines_of_jobs }
-import ../main { Files, example, fixed_by_reboot, patched_on_the_3rd, refused }
+import ../main {
+  Files, example, fixed_by_reboot, on_new_machine, patched_on_the_3rd, refused, run_written,
+}
 
 // What's on disk, and when
 
@@ -189,22 +191,23 @@ test "a dpkg.log gives the same report and plan wherever it's split, unless a fi
   }
 
   options = "--zone UTC --copies {if wants_plan { "--plan" } else { "" }}"
-  whole = files.run(options)
-  expect whole.exit_code != 2
-  for cut in 0..=lines.size {
-    cuts = [cut, Int(other_cut) % lines.size].sorted()
-    pieces =
-      [lines[..cuts[0]], lines[cuts[0]..cuts[1]], lines[cuts[1]..]].map(piece => piece.join(""))
-    split = Files { ..files, packages: pieces[0] }
-      .with_file("second", pieces[1])
-      .with_file("third", pieces[2])
-      .run("--packages second --packages third {options}")
-    if pieces.any(has_job_but_no_status) {
-      expect split.exit_code == 2 and split.stderr.contains("no status line")
-    } else {
-      expect split.stdout == whole.stdout and split.exit_code == whole.exit_code
+  on_new_machine(() => {
+    files.write()
+    whole = run_written(options)
+    expect whole.exit_code != 2
+    for cut in 0..=lines.size {
+      cuts = [cut, Int(other_cut) % lines.size].sorted()
+      pieces =
+        [lines[..cuts[0]], lines[cuts[0]..cuts[1]], lines[cuts[1]..]].map(piece => piece.join(""))
+      for index, name in ["packages", "second", "third"] { write_file(name, pieces[index]) }
+      split = run_written("--packages second --packages third {options}")
+      if pieces.any(has_job_but_no_status) {
+        expect split.exit_code == 2 and split.stderr.contains("no status line")
+      } else {
+        expect split.stdout == whole.stdout and split.exit_code == whole.exit_code
+      }
     }
-  }
+  })
 }
 
 // Local times

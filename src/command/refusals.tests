@@ -1,13 +1,16 @@
 // Input that gives no report. A dpkg.log's refusals are in dpkg_log.tests.
 import server/scenarios { run_command }
-import ../main { Files, early_start, example, file_options, patched_on_the_3rd, refused }
+import ../main {
+  Files, early_start, example, file_options, on_new_machine, patched_on_the_3rd, refused,
+}
 
 test "bad input gives no report, and exits with 2" with scenarios {
   var files = example()
   expect files.run("--packages x") == refused("\"x\": no such file or folder")
   expect files.run("--at noon").exit_code == 2
   expect files.run("--advisories advisories").exit_code == 2
-  files.on_new_machine(() => {
+  on_new_machine(() => {
+    files.write()
     expect run_command(file_options.replace("--packages packages ", "")).exit_code == 2
   })
 

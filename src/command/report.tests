@@ -1,6 +1,8 @@
 // The report, and the options that choose its time and its tables.
 import server/scenarios { CommandResult, start_command }
-import ../main { Files, example, example_report, file_options, patched_on_the_3rd, refused }
+import ../main {
+  Files, example, example_report, file_options, on_new_machine, patched_on_the_3rd, refused,
+}
 
 test "the example gives its report, and exits with 1" with scenarios {
   expect example().run() == CommandResult { exit_code: 1, stdout: example_report.utf8_lossy() }
@@ -190,7 +192,8 @@ test "--at takes the same range of times as the logs do" with scenarios {
 }
 
 test "a reader that goes away ends the tool with 141" with scenarios {
-  example().on_new_machine(() => {
+  on_new_machine(() => {
+    example().write()
     process = start_command(file_options)
     process.close_output()
     expect process.wait_for_exit(1m) == 141
