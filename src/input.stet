@@ -2,7 +2,6 @@
 import time
 import unicode
 import ./version { Version }
-import ./warning { Warning }
 
 pub data Source { name: Text, contents: List<u8> }
 pub data Place { file: Frozen<Text>, line: Int }
@@ -33,18 +32,12 @@ pub fn Source.each_line(self, handle: fn(Place, [Str]) fails Mistake) {
   }
 }
 
-// What's left of a line that was cut may still read as a good one, as 3.0 does of 3.0.14-1.
-pub fn Source.cut_warning(self) -> Warning? {
-  claim if result is some(warning) { warning.doubt == :lasting }
-
+// The last line, if it has words but no line end.
+pub fn Source.unended_line(self) -> Place? {
   body = @body()
   unended = body.cut_last('\n').1 else body
   if is_blank_or_comment(unended.trim()) { return none }
-  place = Place { file: Frozen.of(@name), line: body.count(byte => byte == '\n') + 1 }
-  Warning {
-    text: "{place}: the last line has no line end, so the file may be cut short",
-    doubt: :lasting,
-  }
+  Place { file: Frozen.of(@name), line: body.count(byte => byte == '\n') + 1 }
 }
 
 fn Source.body(self) -> [u8] { @contents.strip_prefix("\u{feff}") else @contents }

@@ -11,6 +11,8 @@ pub data Record { at: Moment, event: Event, place: Place }
 // One log, which may be in several files.
 pub type PackageLog {
   pub records: List<Record> = [],
+  // The libraries that have a record.
+  pub logged: Set<Text> = Set(),
   // The libraries to which any line gives an epoch above 0, even if it adds no record.
   pub with_epoch: Set<Text> = Set(),
   dpkg_reader: dpkg.Reader,
@@ -23,16 +25,21 @@ pub fn PackageLog.add_file(edit self, source: Source, dpkg_zone: Zone?) {
     if dpkg.local_time(words) is some(local) {
       note_epochs(words[2..], edit @with_epoch)
       event = @dpkg_reader.event_of(place, words[2..]) else return
-      @records.push(Record { at: dpkg.moment_of(local, dpkg_zone), event, place })
+      @add(Record { at: dpkg.moment_of(local, dpkg_zone), event, place })
     } else {
       at = read_time(words[0])
       note_epochs(words[1..], edit @with_epoch)
       event = package_event(place, words[1..], edit @dpkg_reader) else return
-      @records.push(Record { at, event, place })
+      @add(Record { at, event, place })
     }
   })
 
   @dpkg_reader.end_file()
+}
+
+fn PackageLog.add(edit self, take record: Record) {
+  if record.event.library() is some(library) { @logged.add(library) }
+  @records.push(record)
 }
 
 pub fn read_process_log(source: Source, programs: Programs) -> List<Record> {

@@ -12,7 +12,9 @@ import ./logs
 import ./plan
 import ./replay { Replay }
 import ./report
-import ./warning { Warning }
+import ./warning {
+  Warning, cut_warning, epoch_warnings, no_restart_warning, rename_warnings, spelling_warnings,
+}
 
 // Shows how long services kept using an old library after its fix had been installed.
 // Exits with 0 if every advisory is fixed and no warning leaves doubt, 1 if one isn't fixed,
@@ -54,14 +56,14 @@ spec fn is_among(warnings: [Warning], findings: Findings) -> Bool {
 }
 
 spec fn has_every_cut(warnings: [Warning]) -> Bool {
-  every Source.cut_warning(_) returned found {
+  every cut_warning(_) returned found {
     if found is some(warning) { warnings.has(warning) }
   }
 }
 
 fn read_source(file: cli.File, edit warnings: List<Warning>) -> Source {
   source = Source { name: file.text(), contents: io.read(file.path()) }
-  if source.cut_warning() is some(warning) { warnings.push(warning) }
+  if cut_warning(source) is some(warning) { warnings.push(warning) }
   source
 }
 
@@ -86,9 +88,9 @@ fn replay_files(options: Options) -> Findings {
   claim if succeeds {
     every Replay.new(_, _, _, _) returned replay { is_among(replay.warnings, result) }
       and has_every_cut(result.warnings)
-      and every lists.spelling_warnings(_, _, _) returned found { is_among(found, result) }
-      and every lists.epoch_warnings(_, _) returned found { is_among(found, result) }
-      and every lists.rename_warnings(_) returned found { is_among(found, result) }
+      and every spelling_warnings(_, _, _) returned found { is_among(found, result) }
+      and every epoch_warnings(_, _) returned found { is_among(found, result) }
+      and every rename_warnings(_) returned found { is_among(found, result) }
   }
 
   claim if succeeds and result.audit.machine.has_loaded_removed_library() {
@@ -128,22 +130,15 @@ fn replay_files(options: Options) -> Findings {
   if advisories.is_empty() { fail EmptyInput.advisories }
   if processes.is_empty() { fail EmptyInput.processes }
 
-  logged = Set<Text>.of(packages.records.filter_map(record => record.event.library()))
   replay = Replay(advisories, take packages.records, processes, options.at)
   spec is_maybe_renamed = replay.audit.machine.has_loaded_removed_library()
-  warnings += lists.spelling_warnings(advisories, programs, logged)
-    + lists.epoch_warnings(advisories, packages.with_epoch)
+  warnings += spelling_warnings(advisories, programs, packages.logged)
+    + epoch_warnings(advisories, packages.with_epoch)
     + replay.warnings
-    + lists.rename_warnings(replay.audit.machine)
+    + rename_warnings(replay.audit.machine)
   prove if is_maybe_renamed { warnings.last() is some(last) and last.leaves_doubt() }
 
   Findings { audit: replay.audit, warnings }
-}
-
-fn no_restart_warning(service: Str) -> Warning {
-  name = system.unquoted_line(service)
-  text = "the plan has no restart for '{name}', so it's in its usual order"
-  Warning { text, doubt: :harmless }
 }
 
 fn warning_line(warning: Warning) -> Text { "holdouts: warning: {warning.text}" }
