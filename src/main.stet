@@ -86,7 +86,7 @@ fn replay_files(options: Options) -> Findings {
 
   // No warning is dropped on the way out.
   claim if succeeds {
-    every Replay.new(_, _, _, _) returned replay { is_among(replay.warnings, result) }
+    every Replay.new(_, _, _, _) returned replay { is_among(replay.warnings.found, result) }
       and has_every_cut(result.warnings)
       and every spelling_warnings(_, _, _) returned found { is_among(found, result) }
       and every epoch_warnings(_, _) returned found { is_among(found, result) }
@@ -131,12 +131,15 @@ fn replay_files(options: Options) -> Findings {
   if processes.is_empty() { fail EmptyInput.processes }
 
   replay = Replay(advisories, take packages.records, processes, options.at)
-  spec is_maybe_renamed = replay.audit.machine.has_loaded_removed_library()
+
+  // This is the order in which they're printed, after those about cut files.
   warnings += spelling_warnings(advisories, programs, packages.logged)
-    + epoch_warnings(advisories, packages.with_epoch)
-    + replay.warnings
-    + rename_warnings(replay.audit.machine)
-  prove if is_maybe_renamed { warnings.last() is some(last) and last.leaves_doubt() }
+  warnings += epoch_warnings(advisories, packages.with_epoch)
+  warnings += replay.warnings.found
+  renames = rename_warnings(replay.audit.machine)
+  spec first_rename = renames.first()
+  warnings += renames
+  prove if first_rename is some(rename) { warnings.has(rename) and rename.leaves_doubt() }
 
   Findings { audit: replay.audit, warnings }
 }

@@ -1,35 +1,12 @@
-// Merges the two kinds of log by time, plays them into an audit, and notes what looks doubtful.
+// Merges the two kinds of log by time, and plays them into an audit.
 import ./advisory { Advisory }
 import ./audit { Audit }
-import ./events { Event, Pid }
-import ./input { BadLine, Place }
+import ./events { Event }
+import ./input { BadLine }
 import ./logs { Record }
-import ./machine { Disk, LibraryCopy }
-import ./warning { Doubt, Warning }
+import ./replay_warnings { ReplayWarnings, warnings_before_merging }
 
-// A package record that left another copy on disk than was there.
-data Change { at: Moment, place: Place, library: Text, from: LibraryCopy, to: LibraryCopy }
-
-// For each second, the libraries that change on disk in it, and when they first do.
-type ChangesBySecond = Map<Int, Map<Text, Moment>>
-
-pub type Replay {
-  pub readonly audit: Audit,
-  pub readonly warnings: List<Warning>,
-  // How many of the warnings came before the latest reboot.
-  before_reboot: Size = 0,
-  changes: ChangesBySecond,
-  // The libraries that the advisories are about.
-  advised: Set<Text>,
-  // Those that no process has yet loaded at an unknown version.
-  never_unknown: Set<Text>,
-  // Those that a process has loaded while they were removed, since the latest reboot.
-  loaded_while_removed: Set<Text> = Set(),
-}
-  claim @before_reboot <= @warnings.size
-  claim every i, warning in @warnings {
-    warning.doubt != if i < @before_reboot { :until_reboot } else { :settled }
-  }
+pub type Replay { pub readonly audit: Audit, pub readonly warnings: ReplayWarnings }
 
 // Plays the records up to and including `until`, or all of them if it's none.
 pub fn Replay.new(
@@ -52,28 +29,17 @@ pub fn Replay.new(
 
   // A reboot that isn't replayed settles nothing.
   claim if succeeds and not result.audit.applied.any(((_, event)) => event is :boot) {
-    every warning in result.warnings { warning.doubt != :settled }
+    every warning in result.warnings.found { warning.doubt != :settled }
   }
 
   // It only gives up at a fork or a reload by a process that isn't running.
   claim if fails { Audit.apply failed _ }
 
-  var warnings = [disorder(packages), disorder(processes)].filter_map(warning => warning)
-    + advisories.filter_map(advisory => missing_baseline(advisory, packages))
-  advised = Set.of(advisories.map(advisory => advisory.library))
-  first_process = processes.min_by(record => record.at)?.at
+  unmerged = warnings_before_merging(advisories, packages, processes)
   records = merged(packages, processes)
-  changes = disk_changes(records)
-  if first_process is some(begins) {
-    warnings += late_beginning(begins, advisories, changes, until)
-  }
-
   var replay = Replay {
     audit: Audit(advisories),
-    warnings,
-    changes: by_second(changes),
-    advised,
-    never_unknown: advised,
+    warnings: ReplayWarnings(unmerged, advisories, records, until),
   }
 
   for index, record in records {
@@ -108,123 +74,14 @@ fn merged(take packages: List<Record>, take processes: List<Record>) -> List<Rec
   packages
 }
 
-fn disorder(records: [Record]) -> Warning? {
-  for index in 1..records.size {
-    if records[index].at < records[index - 1].at {
-      text = "{records[index].place}: time goes backward here, so the records were sorted by time"
-      return Warning { text, doubt: :lasting }
-    }
-  }
-
-  none
-}
-
-fn missing_baseline(advisory: Advisory, packages: [Record]) -> Warning? {
-  for record in packages {
-    if record.at <= advisory.published and record.event.library() == advisory.library {
-      return none
-    }
-  }
-
-  text = "the package logs don't mention {advisory.library} before {advisory.name} was published, "
-    + "so it counts as old until they do"
-  Warning { text, doubt: :harmless }
-}
-
-// Until the process logs begin, a machine looks as though nothing were running.
-fn late_beginning(
-  begins: Moment,
-  advisories: [Advisory],
-  changes: [Change],
-  until: Moment?,
-) -> List<Warning> {
-  if until is some(end) and end < begins {
-    text = "the process logs begin after the report's time, so they show no holdouts"
-    return [Warning { text, doubt: :lasting }]
-  }
-
-  // A library's first record only says what was already there.
-  unwatched = changes.filter(change => change.at < begins and change.from != :unknown)
-  advisories.filter_map(advisory => {
-    fix = try unwatched.first_where(change => {
-      change.library == advisory.library
-        and advisory.is_old(change.from)
-        and not advisory.is_old(change.to)
-    })
-
-    // Any reboot is in the process logs, and so comes after the fix.
-    text = "{fix.place}: the fix for {advisory.name} comes before the process logs begin, "
-      + "so its wait for a restart may be too short"
-    Warning { text, doubt: :until_reboot }
-  })
-}
-
-fn disk_changes(records: [Record]) -> List<Change> {
-  var changes = List<Change>(), disk = Disk {}
-  for record in records {
-    (library, to) = match record.event {
-      :install(library, version) => (library, LibraryCopy.known(version))
-      :remove(library) => (library, LibraryCopy.absent)
-      else => continue
-    }
-
-    // dpkg repeats a version at each stage of its installation.
-    from = disk.copy_of(library)
-    if from == to { continue }
-    changes.push(Change { at: record.at, place: record.place, library, from, to })
-    disk.copies[library] = to
-  }
-
-  changes
-}
-
-fn by_second(changes: [Change]) -> ChangesBySecond {
-  var seconds = ChangesBySecond()
-  for change in changes {
-    _ = seconds.get_or_insert(change.at.seconds(), Map()).get_or_insert(change.library, change.at)
-  }
-
-  seconds
-}
-
 fn Replay.play(edit self, record: Record) {
   claim if succeeds {
     @audit.now == record.at and @audit.applied == old @audit.applied + [(record.at, record.event)]
   }
 
-  // No warning is lost. A reboot settles just those that were waiting for one, and nothing else
-  // settles any.
-  claim @warnings.size >= old @warnings.size
-  claim every i, was in old @warnings {
-    is_settled = record.event is :boot and was.doubt == :until_reboot
-    @warnings[i] == if is_settled { Warning { ..was, doubt: :settled } } else { was }
-  }
+  claim @warnings.follows_from(old @warnings, record.event)
 
-  // An earlier reboot doesn't settle a warning about this record.
-  claim every i in old @warnings.size..@warnings.size {
-    @warnings[i].doubt is :until_reboot | :harmless
-  }
-
-  match record.event {
-    :start(pid, program, _) => @check_loads(record, pid, program.libraries)
-    :reload(pid, libraries) => @check_loads(record, pid, libraries)
-    :fork(_, child) => if @audit.machine.processes.has(child) {
-      @warn(
-        record,
-        :until_reboot,
-        "id {child} is reused, so its earlier process is taken to end here",
-      )
-    }
-    :exit(pid) => if not @audit.machine.processes.has(pid) {
-      @warn(record, :until_reboot, "process {pid} exits, but wasn't known to be running")
-    }
-    :boot => {
-      @settle_warnings()
-      @loaded_while_removed.clear()
-    }
-    :install(_, _) | :remove(_) => {}
-  }
-
+  @warnings.check(record, @audit.machine)
   @audit.advance(record.at)
   @audit.apply(record.event) catch e {
     fail BadLine {
@@ -232,56 +89,4 @@ fn Replay.play(edit self, record: Record) {
       reason: "process {e.pid} isn't running, so the record of its start or fork is missing",
     }
   }
-}
-
-fn Replay.check_loads(edit self, record: Record, pid: Pid, libraries: [Text]) {
-  for library in libraries {
-    // Many logs only give whole seconds, so within one they can't show which came first.
-    if @changes.get(record.at.seconds())?.get(library) is some(changed) {
-      side = if record.at < changed { "before" } else { "after" }
-      @warn(
-        record,
-        :until_reboot,
-        "process {pid} loads {library} in the second that it changed, "
-          + "and is taken to come {side} the change",
-      )
-    }
-
-    if not @advised.has(library) { continue }
-    on_disk = @audit.machine.disk.copy_of(library)
-
-    // The package may only have been renamed, and still be old.
-    if on_disk is :absent and not @loaded_while_removed.has(library) {
-      @loaded_while_removed.add(library)
-      @warn(
-        record,
-        :until_reboot,
-        "process {pid} loads {library} while it's logged as removed, and is taken to hold no copy",
-      )
-    }
-
-    if on_disk is :unknown and @never_unknown.has(library) {
-      @never_unknown.swap_remove(library)
-      @warn(
-        record,
-        :harmless,
-        "process {pid} loads {library} before the package logs give its version, "
-          + "and all such copies count as old",
-      )
-    }
-  }
-}
-
-fn Replay.warn(edit self, record: Record, doubt: Doubt, text: Str) {
-  require doubt != :settled
-
-  @warnings.push(Warning { text: "{record.place}: {text}", doubt })
-}
-
-fn Replay.settle_warnings(edit self) {
-  for index in @before_reboot..@warnings.size {
-    if @warnings[index].doubt == :until_reboot { @warnings[index].doubt = :settled }
-  }
-
-  @before_reboot = @warnings.size
 }

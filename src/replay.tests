@@ -1,4 +1,5 @@
-import ./events { Event }
+import ./events { Event, Pid }
+import ./input
 import ./samples { hour, install_ssl, refusal, start_server, version_of }
 
 fn records_of(events: [(Int, Event)]) -> List<Record> {
@@ -24,11 +25,13 @@ fn replayed(processes: [(Int, Event)], until: Moment? = none) -> Replay {
 }
 
 fn Replay.holdouts(self) -> List<Pid> { @audit.watches[0].holders.service_of.keys() }
-fn Replay.texts(self) -> List<Text> { @warnings.map(warning => warning.text) }
+fn Replay.texts(self) -> List<Text> { @warnings.found.map(warning => warning.text) }
 
 test "the logs are interleaved by time, and end at their last record" {
   replay = replayed([(11, start_server(1)), (13, start_server(2))])
-  expect replay.holdouts() == [1] and replay.audit.now == hour(13) and replay.warnings.is_empty()
+  expect replay.holdouts() == [1]
+    and replay.audit.now == hour(13)
+    and replay.warnings.found.is_empty()
 }
 
 test "a replay can end before, at or after the last record" {
@@ -73,14 +76,14 @@ test "a missing record is warned of if the rest still makes sense" {
 }
 
 test "process logs that begin by the time of the fix, and of the report, aren't late" {
-  expect replayed([(12, :boot)], until: hour(12)).warnings.is_empty()
+  expect replayed([(12, :boot)], until: hour(12)).warnings.found.is_empty()
   expect replayed([(13, :boot), (11, :boot)]).texts()
     == ["log:2: time goes backward here, so the records were sorted by time"]
 }
 
 test "a reboot settles the warnings before it and not those after, even in a tie" {
   replay = replayed([(1, :exit(7)), (1, :boot), (1, :exit(8)), (20, :boot)], until: hour(19))
-  expect replay.warnings.map(warning => warning.leaves_doubt()) == [false, true]
+  expect replay.warnings.found.map(warning => warning.leaves_doubt()) == [false, true]
 }
 
 test "a fork by an unknown process is refused" {
@@ -191,5 +194,5 @@ test "each boot's first load of a removed library is warned of, and the last boo
 
   replay = Replay([ssl_advisory()], records_of(packages), records_of(processes), none)
   expect replay.texts().map(text => "{text.cut(',').0}") == expected
-  expect replay.warnings.any(warning => warning.leaves_doubt()) == is_in_doubt
+  expect replay.warnings.found.any(warning => warning.leaves_doubt()) == is_in_doubt
 }

@@ -1,4 +1,5 @@
 // What the command says about inputs that it accepts, but that may not be the whole story.
+// The warnings about the logs' records are in replay_warnings.stet.
 import system
 import ./advisory { Advisory }
 import ./events { Pid }

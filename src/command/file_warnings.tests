@@ -152,3 +152,18 @@ test "a file that's cut within a record is read as if the line had ended, but ne
     }
   }
 }
+
+// Their place among the other warnings
+
+test "the kinds of warning are printed in one order" with scenarios {
+  run = Files {
+    programs: "nginx ssl zlib xml",
+    packages: "2026-03-01T00:00:00Z install ssl 1:3.0.9-1\n2026-03-01T00:00:00Z remove zlib\n",
+    processes: "2026-03-04T00:00:00Z exit 7\n{early_start}",
+  }.run("--first web")
+
+  kinds = ["cut short", "spelling", "epoch", "backward", "process 7 exits", "renamed", "no restart"]
+  warnings = run.stderr.lines()
+  expect warnings.size == kinds.size
+  for index, kind in kinds { expect warnings[index].contains(kind) }
+}
