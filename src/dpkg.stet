@@ -28,16 +28,36 @@ pub fn moment_of(local: LocalTime, log_zone: Zone?) -> Moment {
   moment
 }
 
-// Takes the words after an RFC 3339 time, which hand-written lines have too. Those share three of
-// dpkg's verbs, and one with a stray word has to be refused, not passed over as a job.
-pub fn is_own_line(words: [Str]) -> Bool {
-  match words {
-    ["install" | "upgrade" | "remove", _, from, to] =>
-      is_version_or_none(from) and is_version_or_none(to)
-    ["disappear" | "purge" | "configure" | "trigproc", _, _, _] => true
-    ["startup" | "conffile", _, _, ..] | ["status", ..] => true
-    else => false
+// A job is an action that changes a package's files. Its `from` and `to` are none if the action has
+// no such version.
+type Meaning = status(state: Str, version: Str) | job(from: Str?, to: Str?) | other
+
+// `versions` has all the words after `library`. A startup or conffile line is about no library, but
+// is divided in the same way.
+pub type Line { meaning: Meaning, pub readonly library: Str, pub readonly versions: [Str] }
+
+// Takes the words after the time. If the line may be hand-written, it returns none for one that
+// isn't dpkg's.
+pub fn Line.parse(words: [Str], may_be_by_hand: Bool) -> Line? {
+  meaning: Meaning = match words {
+    ["status", state, library, version] => return Line {
+      meaning: :status(state, version),
+      library,
+      versions: words[3..],
+    }
+
+    // Hand-written lines share these verbs, and one with a stray word mustn't pass for a job.
+    ["install" | "upgrade" | "remove", _, from, to]
+      if may_be_by_hand and not (is_version_or_none(from) and is_version_or_none(to)) => return none
+    ["install", _, _, to] => :job(none, to)
+    ["upgrade", _, from, to] => :job(from, to)
+    ["disappear" | "remove" | "purge", _, _, _] => :job(none, none)
+    ["configure" | "trigproc", _, _, _] | ["startup" | "conffile", _, _, ..] => :other
+    _ if may_be_by_hand and words.first() != "status" => return none
+    else => fail Mistake { reason: "this isn't a line that dpkg writes" }
   }
+
+  Line { meaning, library: words[1], versions: words[2..] }
 }
 
 // dpkg writes <none> for no version, and may translate the word.
@@ -50,9 +70,9 @@ data Arrival { version: Frozen<Version>, has_begun: Bool = false }
 
 // Reads a log's files in order, since a job may begin in one and end in the next.
 pub type Reader {
-  // A package's files are swapped at some point while it's half-installed, so the older version
-  // counts for all of that time. Until its job ends, this has the new one, if it's the older or
-  // the only one.
+  // For each library that dpkg is rolling back or installing for the first time, this has the
+  // version that the job brings. A program may load it from when the package is half-installed, so
+  // it counts from then. An upgrade has no entry, since the older version is the one already there.
   arriving: Map<Text, Arrival> = Map(),
   // These two are about just the file that's being read.
   first_job: Place? = none,
@@ -61,16 +81,12 @@ pub type Reader {
 
 pub fn Reader.new() -> Reader { Reader {} }
 
-// Takes the words after the time, and returns none if they don't say what's on disk.
-pub fn Reader.event_of(edit self, place: Place, words: [Str]) -> Event? {
-  match words {
-    ["status", state, library, version] => return @status_event(state, library, version)
-    ["install", library, _, to] => @note_job(place, library, none, Version.parse(to))
-    ["upgrade", library, from, to] =>
-      @note_job(place, library, Version.parse(from), Version.parse(to))
-    ["disappear" | "remove" | "purge", library, _, _] => @note_job(place, library, none, none)
-    ["configure" | "trigproc", _, _, _] | ["startup" | "conffile", _, _, ..] => {}
-    else => fail Mistake { reason: "this isn't a line that dpkg writes" }
+// Returns none if the line doesn't say what's on disk.
+pub fn Reader.event_of(edit self, place: Place, line: Line) -> Event? {
+  match line.meaning {
+    :status(state, version) => return @status_event(state, line.library, version)
+    :job(from, to) => @note_job(place, line.library, version_in(from), version_in(to))
+    :other => {}
   }
 
   none
@@ -88,6 +104,8 @@ pub fn Reader.end_file(edit self) {
   @first_job = none
   @has_status = false
 }
+
+fn version_in(word: Str?) -> Version? { Version.parse(try word) }
 
 fn Reader.note_job(edit self, place: Place, library: Str, from: Version?, to: Version?) {
   if @first_job is none { @first_job = place }

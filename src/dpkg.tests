@@ -108,7 +108,7 @@ test "no job of dpkg's changes what the next one is taken to put on disk" {
 }
 
 // `is_job` says that the line tells of a change, which only a status line can confirm.
-table Line        | text: Str                                | is_job: Bool | is_status: Bool {
+table Sample      | text: Str                                | is_job: Bool | is_status: Bool {
   install         | " 02:00:00 install ssl <none> 2"         | true         | false
   upgrade         | " 02:00:00 upgrade ssl 2 1"              | true         | false
   remove          | " 02:00:00 remove ssl 2 <none>"          | true         | false
@@ -127,9 +127,9 @@ table Line        | text: Str                                | is_job: Bool | is
 }
 
 test "a file is refused just if it has one of dpkg's jobs and no status line" {
-  for first in Line.all {
-    for second in Line.all {
-      for third in Line.all {
+  for first in Sample.all {
+    for second in Sample.all {
+      for third in Sample.all {
         lines = [first, second, third]
         log = lines.map(line => "1970-01-01{line.text}\n").join("")
         place = refusal(() => read_in_berlin(log)).map(message => "{message.cut(' ').0}")
@@ -160,7 +160,7 @@ fn expect_same_with_offsets(lines: [(Text, Bool)]) {
 test "each kind of dpkg's lines means the same with an offset, alone or before a status line" {
   // dpkg may translate <none>.
   (no_version, version) = each(("<none>", "2"), ("<keine>", "1:2"))
-  for kind in Line.all {
+  for kind in Sample.all {
     words = kind.text.strip_prefix(" 02:00:00 ") else continue
     line = words.replace("<none>", no_version).replace(" 2", " {version}")
     expect_same_with_offsets([(line, true)])

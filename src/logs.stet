@@ -1,5 +1,5 @@
 // Reads package logs and process logs.
-import zone { Zone }
+import zone { LocalTime, Zone }
 import ./dpkg
 import ./events { Event, Pid, Program }
 import ./input { Mistake, Place, Source, read_time, read_version }
@@ -20,26 +20,56 @@ pub type PackageLog {
 
 pub fn PackageLog.new() -> PackageLog { PackageLog { dpkg_reader: dpkg.Reader() } }
 
+// Only dpkg writes local times, and any line may have an exact one.
+type LineTime = local(LocalTime) | exact(Moment)
+
 pub fn PackageLog.add_file(edit self, source: Source, dpkg_zone: Zone?) {
   source.each_line((place, words) => {
-    if dpkg.local_time(words) is some(local) {
-      note_epochs(words[2..], edit @with_epoch)
-      event = @dpkg_reader.event_of(place, words[2..]) else return
-      @add(Record { at: dpkg.moment_of(local, dpkg_zone), event, place })
-    } else {
-      at = read_time(words[0])
-      note_epochs(words[1..], edit @with_epoch)
-      event = package_event(place, words[1..], edit @dpkg_reader) else return
-      @add(Record { at, event, place })
+    (line_time, rest) = split_time(words)
+    event = @read_event(place, rest, may_be_by_hand: line_time is :exact(_)) else return
+
+    // Only a record needs a moment. So a local time that can't be placed, as in the hour that a
+    // clock change repeats, isn't refused on a line that adds none.
+    at = match line_time {
+      :local(local) => dpkg.moment_of(local, dpkg_zone)
+      :exact(moment) => moment
     }
+
+    if event.library() is some(library) { @logged.add(library) }
+    @records.push(Record { at, event, place })
   })
 
   @dpkg_reader.end_file()
 }
 
-fn PackageLog.add(edit self, take record: Record) {
-  if record.event.library() is some(library) { @logged.add(library) }
-  @records.push(record)
+fn split_time(words: [Str]) -> (LineTime, [Str]) {
+  if dpkg.local_time(words) is some(local) { return (:local(local), words[2..]) }
+  (:exact(read_time(words[0])), words[1..])
+}
+
+// Takes the words after the time, and returns none if they add no record.
+fn PackageLog.read_event(edit self, place: Place, words: [Str], may_be_by_hand: Bool) -> Event? {
+  if dpkg.Line.parse(words, may_be_by_hand) is some(line) {
+    for version in line.versions { @note_epoch(line.library, version) }
+    return @dpkg_reader.event_of(place, line)
+  }
+
+  match words {
+    ["install" | "upgrade" | "rollback", library, version] => {
+      @note_epoch(library, version)
+      :install(library, Frozen.of(read_version(version)))
+    }
+    ["remove", library] => :remove(library)
+    else => fail Mistake {
+      reason: "expected install, upgrade or rollback LIBRARY VERSION, or remove LIBRARY",
+    }
+  }
+}
+
+fn PackageLog.note_epoch(edit self, library: Str, version: Str) {
+  if written_epoch(version) is some(epoch) and epoch.bytes.any(digit => digit != '0') {
+    @with_epoch.add(library)
+  }
 }
 
 pub fn read_process_log(source: Source, programs: Programs) -> List<Record> {
@@ -50,33 +80,6 @@ pub fn read_process_log(source: Source, programs: Programs) -> List<Record> {
   })
 
   records
-}
-
-fn package_event(place: Place, words: [Str], edit dpkg_reader: dpkg.Reader) -> Event? {
-  match words {
-    ["install" | "upgrade" | "rollback", library, version] =>
-      :install(library, Frozen.of(read_version(version)))
-    ["remove", library] => :remove(library)
-    _ if dpkg.is_own_line(words) => dpkg_reader.event_of(place, words)
-    else => fail Mistake {
-      reason: "expected install, upgrade or rollback LIBRARY VERSION, or remove LIBRARY",
-    }
-  }
-}
-
-// Takes the words after the time.
-fn note_epochs(words: [Str], edit with_epoch: Set<Text>) {
-  (library, versions) = match words {
-    ["status", _, library, ..] => (library, words[3..])
-    [_, library, ..] => (library, words[2..])
-    else => return
-  }
-
-  for version in versions {
-    if written_epoch(version) is some(epoch) and epoch.bytes.any(digit => digit != '0') {
-      with_epoch.add(library)
-    }
-  }
 }
 
 fn process_event(words: [Str], programs: Programs) -> Event {
