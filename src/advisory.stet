@@ -10,18 +10,11 @@ pub data Advisory {
 }
 
 pub fn Advisory.is_old(self, library_copy: LibraryCopy) -> Bool {
-  // A copy is only trusted if its version is known, and is the fix or a later one.
-  claim if not result {
-    library_copy is :absent
-      or (library_copy is :known(version) and not version.is_before(@fixed_in))
-  }
-
-  // Nobody is blamed for holding the fix, however it's spelled, or a later version, or for a
+  // A copy is old just if its version is unknown or comes before the fix. Nobody is blamed for a
   // library that they don't hold.
-  claim if library_copy is :known(version) and version.value == @fixed_in { not result }
-  claim if library_copy is :known(version) and @fixed_in.is_before(version) { not result }
-  claim if library_copy is :known(version) and result { version.is_before(@fixed_in) }
-  claim if library_copy is :absent { not result }
+  claim result
+    == (library_copy is :unknown
+      or (library_copy is :known(version) and version.is_before(@fixed_in)))
 
   match library_copy {
     :absent => false
@@ -36,6 +29,10 @@ pub spec fn Advisory.is_old_on_disk(self, machine: Machine) -> Bool {
 
 pub spec fn Advisory.is_old_in_memory(self, machine: Machine) -> Bool {
   any _, process in machine.processes { @is_old(process.copy_of(@library)) }
+}
+
+pub spec fn Advisory.has_old_copy(self, machine: Machine) -> Bool {
+  @is_old_on_disk(machine) or @is_old_in_memory(machine)
 }
 
 pub spec fn Advisory.is_old_in_service(self, machine: Machine, service: Str) -> Bool {

@@ -48,9 +48,7 @@ pub spec fn Audit.is_watching(self, advisories: [Advisory]) -> Bool {
 }
 
 pub spec fn Audit.has_old_copy(self) -> Bool {
-  any watch in @watches {
-    watch.advisory.is_old_on_disk(@machine) or watch.advisory.is_old_in_memory(@machine)
-  }
+  any watch in @watches { watch.advisory.has_old_copy(@machine) }
 }
 
 pub fn Audit.advance(edit self, to: Moment) {
@@ -123,27 +121,11 @@ pub proof fn fixed_means_no_old_copy(audit: Audit, index: Size) {
   require index < audit.watches.size
 
   spec watch = audit.watches[index]
-  spec advisory = watch.advisory
-  claim (watch.phase() == :fixed)
-    == (not advisory.is_old(audit.machine.disk.copy_of(advisory.library))
-      and every _, process in audit.machine.processes {
-        not advisory.is_old(process.copy_of(advisory.library))
-      })
+  claim (watch.phase() == :fixed) == not watch.advisory.has_old_copy(audit.machine)
 }
 
-// One process with an old copy is enough to keep its service from counting as fixed.
-pub proof fn one_process_holds_back_its_service(audit: Audit, index: Size) {
-  require index < audit.watches.size
-
-  spec watch = audit.watches[index]
-  claim every _, process in audit.machine.processes {
-    if watch.advisory.is_old(process.copy_of(watch.advisory.library)) {
-      watch.holders.tallies.get(process.service()) is some(tally) and tally.processes > 0
-    }
-  }
-}
-
-// A service's count is the number of its own running processes that hold an old copy.
+// A service's count is the number of its own running processes that hold an old copy. So one such
+// process is enough to keep it from counting as fixed.
 pub proof fn service_count_is_exact(audit: Audit, index: Size, service: Text) {
   require index < audit.watches.size
 

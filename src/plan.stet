@@ -77,7 +77,7 @@ pub fn remaining_steps(audit: Audit, first: Text? = none) -> List<Step> {
   proof rules_leave_no_needless_step(steps, lines, audit.machine)
   prove every index, watch in audit.watches {
     lines[index] == watch.advisory
-      and (watch.phase() == :fixed) == not has_old_copy(lines[index], audit.machine)
+      and (watch.phase() == :fixed) == not lines[index].has_old_copy(audit.machine)
   } by {
     fixed_means_no_old_copy(audit, index)
   }

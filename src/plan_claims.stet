@@ -69,10 +69,6 @@ spec fn holds_old_copy(process: Process, advisories: [Advisory]) -> Bool {
   any line in advisories { line.is_old(process.copy_of(line.library)) }
 }
 
-spec fn has_old_copy(line: Advisory, machine: Machine) -> Bool {
-  line.is_old_on_disk(machine) or line.is_old_in_memory(machine)
-}
-
 spec fn is_used_by(service: Str, library: Str, machine: Machine) -> Bool {
   any _, process in machine.processes {
     process.service() == service and process.copies.has(library)
@@ -262,7 +258,7 @@ proof fn only_an_installation_changes_the_disk(steps: [Step], machine: Machine, 
 proof fn steps_mean_an_old_copy(steps: [Step], advisories: [Advisory], machine: Machine) {
   require follows_the_rules(steps, advisories, machine)
 
-  claim steps.is_empty() == every line in advisories { not has_old_copy(line, machine) }
+  claim steps.is_empty() == every line in advisories { not line.has_old_copy(machine) }
 
   if steps.first() is some(:restart(restart)) { prove restart.processes.has(restart.processes[0]) }
 }

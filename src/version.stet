@@ -24,6 +24,11 @@ pub fn Version.parse(text: Str) -> Version? {
 
 pub fn Version.is_before(self, other: Version) -> Bool { @key < other.key }
 
+// No version comes before itself or an earlier one, so neither a fix nor a later version is old.
+pub proof fn order_goes_one_way(a: Version, b: Version) {
+  claim not (a.is_before(b) and b.is_before(a))
+}
+
 // The epoch that a word begins with, if one is written.
 pub fn written_epoch(word: Str) -> Str? {
   length = word.bytes.skip(0, digits)

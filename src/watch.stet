@@ -54,24 +54,13 @@ pub fn Watch.wait_of(self, service: Str) -> Duration {
 pub fn Watch.pass_time(edit self, from: Moment, to: Moment) {
   require from <= to
 
-  // Each wait only grows while its own step is the one that's missing.
-  claim @install_wait == old @install_wait or (@is_old_on_disk() and to > @advisory.published)
-  claim @restart_wait == old @restart_wait
-    or not (@is_old_on_disk() or @holders.service_of.is_empty())
-
-  // No time counts twice, and none is left out while a published advisory is open.
-  spec with_all_of_it = old @install_wait + old @restart_wait + (to - from)
-  claim @install_wait + @restart_wait <= with_all_of_it
-  claim if @phase() != :fixed and from >= @advisory.published {
-    @install_wait + @restart_wait == with_all_of_it
-  }
-
-  // That holds before publication too, except that nobody waits to install a fix until then.
-  claim if @is_old_on_disk() {
-    @install_wait == old @install_wait + @advisory.time_public(from, to)
-  } else if not @holders.service_of.is_empty() {
-    @restart_wait == old @restart_wait + (to - from)
-  }
+  // The whole stretch goes to the wait whose step is missing, and none of it to the other. But
+  // nobody waits to install a fix until it's published.
+  claim @install_wait
+    == old @install_wait + if @is_old_on_disk() { @advisory.time_public(from, to) } else { 0s }
+  claim @restart_wait
+    == old @restart_wait
+      + if @is_old_on_disk() or @holders.service_of.is_empty() { 0s } else { to - from }
 
   // A service waits along with its advisory if it holds an old copy, and otherwise not at all.
   claim every service: Text {
