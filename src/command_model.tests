@@ -386,9 +386,10 @@ pub fn Case.plan(self, first: Text? = none) -> List<Text> {
 }
 
 fn Case.installation(self, history: [Step], library: Library) -> Planned? {
-  lines = [0, 1, 2].filter(i => @flaws[i].library == library and @flaws[i].is_on_disk(history))
-  version = try lines.map(i => @flaws[i].fix).max()
-  var due = @due_of(lines)
+  flaw_indexes =
+    [0, 1, 2].filter(i => @flaws[i].library == library and @flaws[i].is_on_disk(history))
+  version = try flaw_indexes.map(i => @flaws[i].fix).max()
+  var due = @due_of(flaw_indexes)
   for service in model.services {
     if @restart(history, service) is some(restart) and is_used(history, service, library) {
       due = min(due, restart.due)
@@ -399,14 +400,14 @@ fn Case.installation(self, history: [Step], library: Library) -> Planned? {
     name: library.name,
     due,
     title: "Install {library.name} {version} or later",
-    details: listing("Advisories", lines.map(i => "A{i}"))
+    details: listing("Advisories", flaw_indexes.map(i => "A{i}"))
       + listing("On disk", [version_text(on_disk(history, library))]),
   }
 }
 
 fn Case.restart(self, history: [Step], service: Str) -> Planned? {
-  lines = [0, 1, 2].filter(i => not @flaws[i].holdouts(history, service).is_empty())
-  if lines.is_empty() { return none }
+  flaw_indexes = [0, 1, 2].filter(i => not @flaws[i].holdouts(history, service).is_empty())
+  if flaw_indexes.is_empty() { return none }
   pids = [1, 2, 3].filter(pid => @flaws.any(flaw => flaw.holdouts(history, service).has(pid)))
   used = Library.all.filter(library => is_used(history, service, library))
   after = used.filter(library => {
@@ -416,9 +417,9 @@ fn Case.restart(self, history: [Step], service: Str) -> Planned? {
   missing = used.filter(library => on_disk(history, library) == model.no_copy)
   Planned {
     name: service,
-    due: @due_of(lines),
+    due: @due_of(flaw_indexes),
     title: "Restart {service}",
-    details: listing("Advisories", lines.map(i => "A{i}"))
+    details: listing("Advisories", flaw_indexes.map(i => "A{i}"))
       + listing("Processes", pids.map(pid => "{pid}"))
       + listing("After", after.map(library => "{library.name}"))
       + listing("Missing", missing.map(library => "{library.name}")),
@@ -426,9 +427,9 @@ fn Case.restart(self, history: [Step], service: Str) -> Planned? {
   }
 }
 
-fn Case.due_of(self, lines: [Int]) -> Int {
+fn Case.due_of(self, flaw_indexes: [Int]) -> Int {
   var due = no_due
-  for i in lines {
+  for i in flaw_indexes {
     if @flaws[i].deadline is some(hours) { due = min(due, @flaws[i].published + hours) }
   }
 

@@ -7,8 +7,7 @@ import ./events { Pid }
 import ./machine { LibraryCopy, Machine, Process }
 import ./version { Version }
 
-// `advisories` has the names of the lines that a step is for.
-pub data Installation { library: Text, version: Version, advisories: List<Text>, due: Moment? }
+pub data Installation { library: Text, version: Version, advisory_names: List<Text>, due: Moment? }
 
 // Of the service's libraries, `after` has those that have to be installed first, and `missing`
 // those that are logged as removed.
@@ -17,7 +16,7 @@ pub data Restart {
   processes: List<Pid>,
   after: List<Text>,
   missing: List<Text>,
-  advisories: List<Text>,
+  advisory_names: List<Text>,
   due: Moment?,
 }
 
@@ -53,15 +52,15 @@ fn Step.name(self) -> Str {
 
 // `first` is a service to restart as early as it can be.
 pub fn remaining_steps(audit: Audit, first: Text? = none) -> List<Step> {
-  spec lines = audit.watches.map(watch => watch.advisory)
-  spec usual = steps_for(lines, audit.machine)
-  claim fixes_everything(result, lines, audit.machine)
-  claim loads_no_old_copy(result, lines, audit.machine)
-  claim has_no_needless_step(result, lines, audit.machine)
+  spec advisories = audit.watches.map(watch => watch.advisory)
+  spec usual = steps_for(advisories, audit.machine)
+  claim fixes_everything(result, advisories, audit.machine)
+  claim loads_no_old_copy(result, advisories, audit.machine)
+  claim has_no_needless_step(result, advisories, audit.machine)
   claim result.is_empty() == every watch in audit.watches { watch.phase() == :fixed }
 
   // Those four don't say how the plan is made, and these do.
-  claim follows_the_rules(result, lines, audit.machine)
+  claim follows_the_rules(result, advisories, audit.machine)
   claim if first is none { is_by_due_time(result) }
   claim if first is some(service) {
     is_first(service, result) and keeps_other_order(result, usual, service)
@@ -72,17 +71,17 @@ pub fn remaining_steps(audit: Audit, first: Text? = none) -> List<Step> {
 
   var steps = steps_for(audit.watches.map(watch => watch.advisory), audit.machine)
   if first is some(service) { put_first(edit steps, service) }
-  proof rules_fix_everything(steps, lines, audit.machine)
-  proof rules_load_no_old_copy(steps, lines, audit.machine)
-  proof rules_leave_no_needless_step(steps, lines, audit.machine)
+  proof rules_fix_everything(steps, advisories, audit.machine)
+  proof rules_load_no_old_copy(steps, advisories, audit.machine)
+  proof rules_leave_no_needless_step(steps, advisories, audit.machine)
   prove every index, watch in audit.watches {
-    lines[index] == watch.advisory
-      and (watch.phase() == :fixed) == not lines[index].has_old_copy(audit.machine)
+    advisories[index] == watch.advisory
+      and (watch.phase() == :fixed) == not advisories[index].has_old_copy(audit.machine)
   } by {
     fixed_means_no_old_copy(audit, index)
   }
 
-  proof steps_mean_an_old_copy(steps, lines, audit.machine)
+  proof steps_mean_an_old_copy(steps, advisories, audit.machine)
 
   steps
 }
@@ -95,9 +94,9 @@ fn steps_for(advisories: [Advisory], machine: Machine) -> List<Step> {
   restarts = restarts_for(advisories, machine, to_install)
   installations =
     to_install.keys().map(library => installation_of(library, advisories, machine, restarts))
-  prove every line in advisories {
-    if line.is_old_on_disk(machine) {
-      any installation in installations { installation.library == line.library }
+  prove every advisory in advisories {
+    if advisory.is_old_on_disk(machine) {
+      any installation in installations { installation.library == advisory.library }
     }
   }
 
@@ -163,8 +162,8 @@ fn old_on_disk(advisories: [Advisory], machine: Machine) -> Set<Text> {
     result.has(library) == needs_installing(library, advisories, machine)
   }
 
-  unpatched = advisories.filter(line => line.is_old(machine.disk.copy_of(line.library)))
-  Set.of(unpatched.map(line => line.library))
+  unpatched = advisories.filter(advisory => advisory.is_old(machine.disk.copy_of(advisory.library)))
+  Set.of(unpatched.map(advisory => advisory.library))
 }
 
 fn restarts_for(advisories: [Advisory], machine: Machine, to_install: Set<Text>) -> List<Restart> {
@@ -228,22 +227,23 @@ fn restart_of(
     restart.service == service and restart.is_right(advisories, machine)
   }
 
-  holdouts = pids.filter(pid => advisories.any(line => is_holdout(pid, line, machine)))
+  holdouts = pids.filter(pid => advisories.any(advisory => is_holdout(pid, advisory, machine)))
   prove every pid: Pid {
     holdouts.has(pid) == (pids.has(pid) and holds_old_copy(machine.processes[pid], advisories))
   }
 
   if holdouts.is_empty() { return none }
-  lines = advisories.filter(line => pids.any(pid => is_holdout(pid, line, machine)))
+  own_advisories =
+    advisories.filter(advisory => pids.any(pid => is_holdout(pid, advisory, machine)))
   libraries = libraries_of(pids, machine)
   proof pids_stand_for_service(service, pids, advisories, machine)
-  due = earliest_due(lines)
-  prove every line in advisories {
-    if line.is_old_in_service(machine, service) { lines.has(line) }
+  due = earliest_due(own_advisories)
+  prove every advisory in advisories {
+    if advisory.is_old_in_service(machine, service) { own_advisories.has(advisory) }
   }
 
-  prove every line in lines {
-    advisories.has(line) and line.is_old_in_service(machine, service)
+  prove every advisory in own_advisories {
+    advisories.has(advisory) and advisory.is_old_in_service(machine, service)
   }
 
   Restart {
@@ -251,13 +251,13 @@ fn restart_of(
     processes: holdouts.sorted(),
     after: libraries.filter(library => to_install.has(library)),
     missing: libraries.filter(library => machine.disk.copy_of(library) is :absent),
-    advisories: names_of(lines),
+    advisory_names: names_of(own_advisories),
     due,
   }
 }
 
-fn is_holdout(pid: Pid, line: Advisory, machine: Machine) -> Bool {
-  machine.processes.get(pid) is some(process) and line.is_old(process.copy_of(line.library))
+fn is_holdout(pid: Pid, advisory: Advisory, machine: Machine) -> Bool {
+  machine.processes.get(pid) is some(process) and advisory.is_old(process.copy_of(advisory.library))
 }
 
 fn libraries_of(pids: [Pid], machine: Machine) -> List<Text> {
@@ -293,40 +293,42 @@ fn installation_of(
     or any restart in restarts { result.is_due_with(restart) }
 
   on_disk = machine.disk.copy_of(library)
-  lines = advisories.filter(line => line.library == library and line.is_old(on_disk))
-  prove every line in advisories {
-    lines.has(line) == (line.library == library and line.is_old_on_disk(machine))
+  own_advisories =
+    advisories.filter(advisory => advisory.library == library and advisory.is_old(on_disk))
+  prove every advisory in advisories {
+    own_advisories.has(advisory)
+      == (advisory.library == library and advisory.is_old_on_disk(machine))
   }
 
   waiting = restarts.map(restart => if restart.after.has(library) { restart.due } else { none })
   Installation {
     library,
-    version: highest_fix(lines),
-    advisories: names_of(lines),
-    due: earliest([earliest_due(lines), earliest(waiting)]),
+    version: highest_fix(own_advisories),
+    advisory_names: names_of(own_advisories),
+    due: earliest([earliest_due(own_advisories), earliest(waiting)]),
   }
 }
 
 // Of several spellings of one version, the first is kept.
-fn highest_fix(lines: [Advisory]) -> Version {
-  require not lines.is_empty()
+fn highest_fix(advisories: [Advisory]) -> Version {
+  require not advisories.is_empty()
 
-  claim any line in lines { line.fixed_in == result }
-  claim every line in lines { not result.is_before(line.fixed_in) }
+  claim any advisory in advisories { advisory.fixed_in == result }
+  claim every advisory in advisories { not result.is_before(advisory.fixed_in) }
 
-  var highest = lines[0].fixed_in
-  for line in lines {
-    if highest.is_before(line.fixed_in) { highest = line.fixed_in }
+  var highest = advisories[0].fixed_in
+  for advisory in advisories {
+    if highest.is_before(advisory.fixed_in) { highest = advisory.fixed_in }
   }
 
   highest
 }
 
-fn earliest_due(lines: [Advisory]) -> Moment? {
-  claim result is none or any line in lines { line.due == result }
-  claim every line in lines { is_no_later(result, line.due) }
+fn earliest_due(advisories: [Advisory]) -> Moment? {
+  claim result is none or any advisory in advisories { advisory.due == result }
+  claim every advisory in advisories { is_no_later(result, advisory.due) }
 
-  earliest(lines.map(line => line.due))
+  earliest(advisories.map(advisory => advisory.due))
 }
 
 fn earliest(dues: [Moment?]) -> Moment? {
@@ -336,8 +338,8 @@ fn earliest(dues: [Moment?]) -> Moment? {
   dues.filter_map(due => due).min()
 }
 
-fn names_of(lines: [Advisory]) -> List<Text> {
-  var names = lines.map(line => line.name)
+fn names_of(advisories: [Advisory]) -> List<Text> {
+  var names = advisories.map(advisory => advisory.name)
   names.sort()
   names.dedup()
   names

@@ -2,7 +2,7 @@ import random
 import ./events { Event, Program }
 import ./samples { hour, install_ssl, start_server, start_shell, version_of }
 
-fn line(name: Str, library: Str, fix: Str, due_hour: Int? = none) -> Advisory {
+fn advisory_of(name: Str, library: Str, fix: Str, due_hour: Int? = none) -> Advisory {
   Advisory {
     name,
     published: hour(0),
@@ -18,41 +18,50 @@ fn machine_after(events: [Event]) -> Machine {
   machine
 }
 
-fn installations(lines: [Advisory], machine: Machine) -> List<Installation> {
-  steps_for(lines, machine).filter_map(step => if step is :install(it) { it } else { none })
+fn installations(advisories: [Advisory], machine: Machine) -> List<Installation> {
+  steps_for(advisories, machine).filter_map(step => if step is :install(it) { it } else { none })
 }
 
-test "an installation is for just the lines that find the copy on disk old" {
-  lines = [
-    line("A-9", "ssl", "3", 7),
-    line("A-1", "ssl", "2", 1),
-    line("A-10", "ssl", "10"),
-    line("A-2", "ssl", "4", 5),
+test "an installation is for just the advisories that find the copy on disk old" {
+  advisories = [
+    advisory_of("A-9", "ssl", "3", 7),
+    advisory_of("A-1", "ssl", "2", 1),
+    advisory_of("A-10", "ssl", "10"),
+    advisory_of("A-2", "ssl", "4", 5),
   ]
-  expect installations(lines, machine_after([install_ssl("2")])) == [
+  expect installations(advisories, machine_after([install_ssl("2")])) == [
     Installation {
       library: "ssl",
       version: version_of("10").value,
-      advisories: ["A-10", "A-2", "A-9"],
+      advisory_names: ["A-10", "A-2", "A-9"],
       due: hour(5),
     },
   ]
 }
 
-test "the highest fix is spelled as on the first line that has it" {
+test "the highest fix is spelled as in the first advisory that has it" {
   (first, second) = each(("2.10", "2.10-0"), ("2.10-0", "2.10"), ("0:2.010", "2.10"))
-  lines = [line("C", "ssl", "2.9"), line("B", "ssl", first), line("A", "ssl", second)]
-  expect installations(lines, Machine {}).map(step => step.version.text) == [first]
+  advisories = [
+    advisory_of("C", "ssl", "2.9"),
+    advisory_of("B", "ssl", first),
+    advisory_of("A", "ssl", second),
+  ]
+  expect installations(advisories, Machine {}).map(step => step.version.text) == [first]
 }
 
 test "a library of unknown version has to be installed, and one that's fixed or removed doesn't" {
-  lines = [line("A", "ssl", "2"), line("A", "zlib", "2")]
+  advisories = [advisory_of("A", "ssl", "2"), advisory_of("A", "zlib", "2")]
   machine = machine_after([each(install_ssl("2"), install_ssl("3"), :remove("ssl"))])
-  expect installations(lines, machine).map(step => (step.library, step.due)) == [("zlib", none)]
+  expect installations(advisories, machine).map(step => (step.library, step.due))
+    == [("zlib", none)]
 }
 
-test "a restart is for each line that has a holdout in the service, and lists each holdout once" {
-  lines = [line("B", "ssl", "2", 9), line("B", "zlib", "2", 4), line("A", "ssl", "1", 1)]
+test "a restart is for each advisory that has a holdout in the service, and lists each holdout once" {
+  advisories = [
+    advisory_of("B", "ssl", "2", 9),
+    advisory_of("B", "zlib", "2", 4),
+    advisory_of("A", "ssl", "1", 1),
+  ]
   machine = machine_after([
     install_ssl("1"),
     start_server(10, "web"),
@@ -62,20 +71,20 @@ test "a restart is for each line that has a holdout in the service, and lists ea
     start_server(8, "web"),
     start_server(7, "mail"),
   ])
-  expect steps_for(lines, machine) == [
+  expect steps_for(advisories, machine) == [
     :restart(Restart {
       service: "web",
       processes: [9, 10],
       after: [],
       missing: ["zlib"],
-      advisories: ["B"],
+      advisory_names: ["B"],
       due: hour(4),
     }),
   ]
 }
 
 test "a restart waits for a library that only a process with no old copy has, even as none" {
-  lines = [line("A", "ssl", "2", each(none, some(9))), line("B", "zlib", "2", 3)]
+  advisories = [advisory_of("A", "ssl", "2", each(none, some(9))), advisory_of("B", "zlib", "2", 3)]
   machine = machine_after([
     each(install_ssl("2"), :remove("ssl")),
     start_shell(1),
@@ -86,30 +95,30 @@ test "a restart waits for a library that only a process with no old copy has, ev
     install_ssl("1"),
   ])
   [:install(installation), :restart(restart)] =
-    steps_for(lines, machine) else panic("expected an installation and then a restart")
+    steps_for(advisories, machine) else panic("expected an installation and then a restart")
   expect restart.processes == [1] and restart.after == ["ssl"]
-  expect installation.advisories == ["A"] and installation.due == hour(3)
+  expect installation.advisory_names == ["A"] and installation.due == hour(3)
 }
 
 test "steps go by due time with none last, then installations first, and then by name" {
-  lines = [
-    line("A", "xml", "2"),
-    line("A", "png", "2"),
-    line("A", "gif", "2", 2),
-    line("A", "zlib", "2", 1),
-    line("A", "ssl", "2", 5),
+  advisories = [
+    advisory_of("A", "xml", "2"),
+    advisory_of("A", "png", "2"),
+    advisory_of("A", "gif", "2", 2),
+    advisory_of("A", "zlib", "2", 1),
+    advisory_of("A", "ssl", "2", 5),
   ]
   machine = machine_after([start_server(1, "web"), start_server(2, "mail"), start_server(3, "Web")])
-  expect steps_for(lines, machine).map(step => "{step.name()}")
+  expect steps_for(advisories, machine).map(step => "{step.name()}")
     == ["ssl", "zlib", "Web", "mail", "web", "gif", "png", "xml"]
 }
 
 test "a restart that's put first takes along just the installations that it waits for" {
-  lines = [
-    line("A", "gif", "2", 1),
-    line("A", "zlib", "2", 2),
-    line("A", "png", "2", 3),
-    line("A", "ssl", "2", 4),
+  advisories = [
+    advisory_of("A", "gif", "2", 1),
+    advisory_of("A", "zlib", "2", 2),
+    advisory_of("A", "png", "2", 3),
+    advisory_of("A", "ssl", "2", 4),
   ]
   machine = machine_after([start_server(1, "mail"), start_using(2, "gif", ["ssl"])])
   (service, order) = each(
@@ -118,7 +127,7 @@ test "a restart that's put first takes along just the installations that it wait
     ("mail", "ssl zlib *mail gif png *gif"),
     ("gif", "ssl *gif gif zlib *mail png"),
   )
-  var steps = steps_for(lines, machine)
+  var steps = steps_for(advisories, machine)
   put_first(edit steps, service)
   expect steps.map(step => "{if step is :restart(_) { "*" } else { "" }}{step.name()}").join(" ")
     == order
@@ -137,7 +146,7 @@ fn start_using(pid: Pid, service: Str, used: [Text]) -> Event {
 fn random_audit(edit rng: random.Rng) -> Audit {
   var audit = Audit(List.filled_by(rng.below(5) + 1, index => {
     due_hour = if rng.below(3) == 0 { none } else { some(rng.below(3)) }
-    line("A{index}", pick(edit rng, libraries), pick(edit rng, versions), due_hour)
+    advisory_of("A{index}", pick(edit rng, libraries), pick(edit rng, versions), due_hour)
   }))
 
   for _ in 0..rng.below(20) {

@@ -13,7 +13,9 @@ spec fn disk_after(steps: [Step], machine: Machine, library: Str) -> LibraryCopy
 
 // After the steps, no old copy is on disk, and every process that held one has ended.
 spec fn fixes_everything(steps: [Step], advisories: [Advisory], machine: Machine) -> Bool {
-  (every line in advisories { not line.is_old(disk_after(steps, machine, line.library)) })
+  (every advisory in advisories {
+    not advisory.is_old(disk_after(steps, machine, advisory.library))
+  })
     and every pid, process in machine.processes {
       if holds_old_copy(process, advisories) {
         any step in steps { step.ends(pid) }
@@ -24,9 +26,9 @@ spec fn fixes_everything(steps: [Step], advisories: [Advisory], machine: Machine
 // Each restart loads its service's libraries from the disk as the steps before it have left it.
 spec fn loads_no_old_copy(steps: [Step], advisories: [Advisory], machine: Machine) -> Bool {
   every index, step in steps {
-    every line in advisories {
-      if step is :restart(restart) and is_used_by(restart.service, line.library, machine) {
-        not line.is_old(disk_after(steps[..index], machine, line.library))
+    every advisory in advisories {
+      if step is :restart(restart) and is_used_by(restart.service, advisory.library, machine) {
+        not advisory.is_old(disk_after(steps[..index], machine, advisory.library))
       }
     }
   }
@@ -40,9 +42,9 @@ spec fn has_no_needless_step(steps: [Step], advisories: [Advisory], machine: Mac
 
 spec fn follows_the_rules(steps: [Step], advisories: [Advisory], machine: Machine) -> Bool {
   (every step in steps { step.is_right(advisories, machine) })
-    and (every line in advisories {
-      if line.is_old_on_disk(machine) {
-        any step in steps { step.installs(line.library) }
+    and (every advisory in advisories {
+      if advisory.is_old_on_disk(machine) {
+        any step in steps { step.installs(advisory.library) }
       }
     })
     and (every pid, process in machine.processes {
@@ -62,11 +64,13 @@ spec fn follows_the_rules(steps: [Step], advisories: [Advisory], machine: Machin
 }
 
 spec fn needs_installing(library: Str, advisories: [Advisory], machine: Machine) -> Bool {
-  any line in advisories { line.library == library and line.is_old_on_disk(machine) }
+  any advisory in advisories {
+    advisory.library == library and advisory.is_old_on_disk(machine)
+  }
 }
 
 spec fn holds_old_copy(process: Process, advisories: [Advisory]) -> Bool {
-  any line in advisories { line.is_old(process.copy_of(line.library)) }
+  any advisory in advisories { advisory.is_old(process.copy_of(advisory.library)) }
 }
 
 spec fn is_used_by(service: Str, library: Str, machine: Machine) -> Bool {
@@ -75,15 +79,15 @@ spec fn is_used_by(service: Str, library: Str, machine: Machine) -> Bool {
   }
 }
 
-// It asks for the fix of one of its lines, no line finds that version old, and it's due no later
-// than any of its own.
+// It asks for the fix of one of its advisories, no advisory finds that version old, and it's due no
+// later than any of its own.
 spec fn Installation.is_right(self, advisories: [Advisory], machine: Machine) -> Bool {
-  (any line in advisories { @is_for(line, machine) and line.fixed_in == @version })
-    and (every line in advisories {
-      line.library != @library or not @version.is_before(line.fixed_in)
+  (any advisory in advisories { @is_for(advisory, machine) and advisory.fixed_in == @version })
+    and (every advisory in advisories {
+      advisory.library != @library or not @version.is_before(advisory.fixed_in)
     })
-    and every line in advisories {
-      if @is_for(line, machine) { is_no_later(@due, line.due) }
+    and every advisory in advisories {
+      if @is_for(advisory, machine) { is_no_later(@due, advisory.due) }
     }
 }
 
@@ -117,21 +121,21 @@ spec fn Step.is_right(self, advisories: [Advisory], machine: Machine) -> Bool {
 }
 
 spec fn Restart.has_earliest_due(self, advisories: [Advisory], machine: Machine) -> Bool {
-  (every line in advisories {
-    if line.is_old_in_service(machine, @service) { is_no_later(@due, line.due) }
+  (every advisory in advisories {
+    if advisory.is_old_in_service(machine, @service) { is_no_later(@due, advisory.due) }
   })
-    and (@due is none or any line in advisories {
-      line.is_old_in_service(machine, @service) and line.due == @due
+    and (@due is none or any advisory in advisories {
+      advisory.is_old_in_service(machine, @service) and advisory.due == @due
     })
 }
 
-spec fn Installation.is_for(self, line: Advisory, machine: Machine) -> Bool {
-  line.library == @library and line.is_old_on_disk(machine)
+spec fn Installation.is_for(self, advisory: Advisory, machine: Machine) -> Bool {
+  advisory.library == @library and advisory.is_old_on_disk(machine)
 }
 
-// It's due with one of its own lines, or not at all.
+// It's due with one of its own advisories, or not at all.
 spec fn Installation.has_own_due(self, advisories: [Advisory], machine: Machine) -> Bool {
-  @due is none or any line in advisories { @is_for(line, machine) and line.due == @due }
+  @due is none or any advisory in advisories { @is_for(advisory, machine) and advisory.due == @due }
 }
 
 spec fn Installation.is_due_with(self, restart: Restart) -> Bool {
@@ -229,8 +233,9 @@ proof fn pids_stand_for_service(
 ) {
   require are_pids_of(service, pids, machine)
 
-  claim every line in advisories {
-    pids.any(pid => is_holdout(pid, line, machine)) == line.is_old_in_service(machine, service)
+  claim every advisory in advisories {
+    pids.any(pid => is_holdout(pid, advisory, machine))
+      == advisory.is_old_in_service(machine, service)
   }
 
   claim every library: Text {
@@ -258,7 +263,7 @@ proof fn only_an_installation_changes_the_disk(steps: [Step], machine: Machine, 
 proof fn steps_mean_an_old_copy(steps: [Step], advisories: [Advisory], machine: Machine) {
   require follows_the_rules(steps, advisories, machine)
 
-  claim steps.is_empty() == every line in advisories { not line.has_old_copy(machine) }
+  claim steps.is_empty() == every advisory in advisories { not advisory.has_old_copy(machine) }
 
   if steps.first() is some(:restart(restart)) { prove restart.processes.has(restart.processes[0]) }
 }
@@ -268,8 +273,10 @@ proof fn rules_fix_everything(steps: [Step], advisories: [Advisory], machine: Ma
 
   claim fixes_everything(steps, advisories, machine)
 
-  prove every line in advisories { not line.is_old(disk_after(steps, machine, line.library)) } by {
-    only_an_installation_changes_the_disk(steps, machine, line.library)
+  prove every advisory in advisories {
+    not advisory.is_old(disk_after(steps, machine, advisory.library))
+  } by {
+    only_an_installation_changes_the_disk(steps, machine, advisory.library)
   }
 }
 
@@ -279,17 +286,17 @@ proof fn rules_load_no_old_copy(steps: [Step], advisories: [Advisory], machine: 
   claim loads_no_old_copy(steps, advisories, machine)
 
   prove every index, step in steps {
-    every line in advisories {
-      if step is :restart(restart) and is_used_by(restart.service, line.library, machine) {
-        not line.is_old(disk_after(steps[..index], machine, line.library))
+    every advisory in advisories {
+      if step is :restart(restart) and is_used_by(restart.service, advisory.library, machine) {
+        not advisory.is_old(disk_after(steps[..index], machine, advisory.library))
       }
     }
   } by {
-    only_an_installation_changes_the_disk(steps[..index], machine, line.library)
+    only_an_installation_changes_the_disk(steps[..index], machine, advisory.library)
 
     // The restart waits for this library, so the order has put its installation earlier.
-    prove if line.is_old_on_disk(machine) {
-      any earlier in steps[..index] { earlier.installs(line.library) }
+    prove if advisory.is_old_on_disk(machine) {
+      any earlier in steps[..index] { earlier.installs(advisory.library) }
     }
   }
 }

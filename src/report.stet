@@ -124,12 +124,12 @@ fn step_rows(step: Step, audit: Audit) -> Rows {
   rows: Rows = match step {
     :install(installation) => [
       ["Due", due_text(step, audit.now)],
-      ["Advisories", installation.advisories.join(" ")],
+      ["Advisories", installation.advisory_names.join(" ")],
       ["On disk", copy_text(audit.machine.disk.copy_of(installation.library))],
     ]
     :restart(restart) => [
       ["Due", due_text(step, audit.now)],
-      ["Advisories", restart.advisories.join(" ")],
+      ["Advisories", restart.advisory_names.join(" ")],
       ["Processes", restart.processes.map(pid => "{pid}").join(" ")],
       ["After", restart.after.join(" ")],
       ["Missing", restart.missing.join(" ")],
