@@ -300,10 +300,18 @@ fn installation_of(
       == (advisory.library == library and advisory.is_old_on_disk(machine))
   }
 
+  version = highest_fix(own_advisories)
+
+  // The library's other advisories are fixed on disk, so their fixes come before this version.
+  prove if on_disk is :known(installed) { installed.is_before(version) }
+  prove every advisory in advisories {
+    advisory.library != library or not version.is_before(advisory.fixed_in)
+  }
+
   waiting = restarts.map(restart => if restart.after.has(library) { restart.due } else { none })
   Installation {
     library,
-    version: highest_fix(own_advisories),
+    version,
     advisory_names: names_of(own_advisories),
     due: earliest([earliest_due(own_advisories), earliest(waiting)]),
   }
