@@ -1,15 +1,8 @@
-import ./samples { hour, install_ssl, start_server, start_shell, version_of }
+import ./samples { audit_after, hour, install_ssl, ssl_advisory, start_server, start_shell }
 
 // Replays 100 hours, with each event at its hour, for an advisory from hour 10 that ssl 2 fixes.
 fn watched(events: [(Int, Event)]) -> Watch {
-  var audit = Audit([
-    Advisory { name: "A", published: hour(10), library: "ssl", fixed_in: version_of("2").value },
-  ])
-  for (at, event) in events {
-    audit.advance(hour(at))
-    audit.apply(event)
-  }
-
+  var audit = audit_after(ssl_advisory(published_hour: 10), events)
   audit.advance(hour(100))
   audit.watches[0]
 }

@@ -3,6 +3,7 @@
 import random
 import ./main { Files }
 import ./model { Few, Flaw, Library, Service, Step, hour_after, missing_process, on_disk, running }
+import ./samples { pick }
 
 // In a tie, the files' records are taken in this order.
 type LogFile = packages | packages2 | processes | processes2
@@ -13,8 +14,6 @@ data Entry { log: LogFile, hour: Int, step: Step }
 pub type Case { flaws: List<Flaw>, entries: List<Entry>, until: Int? }
 
 const last_hour = 8
-
-fn pick<T: Copy>(edit rng: random.Rng, choices: [T]) -> T { choices[rng.below(choices.size)] }
 
 fn few(edit rng: random.Rng) -> Few { rng.below(3) + 1 }
 

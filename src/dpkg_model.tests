@@ -1,6 +1,6 @@
 // Makes up a dpkg.log, and says what's on disk after each line, without any of the program's code.
+import ./samples { Release }
 
-type Release = Int where 1 <= it <= 3
 type Outcome = works | fails_before_files | fails_after_files
 
 // A trigger may be logged just after a job's own line, and may be left to run when the job ends.

@@ -1,5 +1,5 @@
 import unicode
-import ./samples { hour, refusal, source_of, version_of }
+import ./samples { advisory_of, hour, refusal, source_of }
 
 test "a program's lines add up, and it may use no library" {
   programs = read_programs(source_of("\u{feff}# programs\r\nweb\tssl  zlib\r\n\nsh\n web pcre"))
@@ -13,8 +13,8 @@ test "an advisory may cover several libraries" {
     source_of("A 1970-01-01T03:00:00+01:00 ssl 2\nA 1970-01-01T02:00:00Z zlib 1:3\n")
   )
   expect advisories == [
-    Advisory { name: "A", published: hour(2), library: "ssl", fixed_in: version_of("2").value },
-    Advisory { name: "A", published: hour(2), library: "zlib", fixed_in: version_of("1:3").value },
+    advisory_of("A", "ssl", "2", published_hour: 2),
+    advisory_of("A", "zlib", "1:3", published_hour: 2),
   ]
 }
 

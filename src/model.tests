@@ -1,10 +1,9 @@
 // Compares the audit with a slow model of the spec. The model keeps no state: it answers each
 // question by searching back through the history.
-import ./advisory { Advisory }
 import ./audit { Audit }
 import ./events { Event }
 import ./machine { NotRunning }
-import ./samples { hour, start_server, start_shell, version_of }
+import ./samples { advisory_of, hour, start_server, start_shell, version_of }
 import ./watch { Watch }
 
 pub type Few = Int where 1 <= it <= 3
@@ -156,11 +155,8 @@ test "the audit agrees with the model after every step" (
     Flaw { library: :ssl, fix: 3, published },
     Flaw { library: :zlib, fix: 2, published },
   ]
-  var audit = Audit(flaws.map(flaw => Advisory {
-    name: "A{flaw.fix}",
-    published: hour(flaw.published),
-    library: flaw.library.name,
-    fixed_in: version_of("{flaw.fix}").value,
+  var audit = Audit(flaws.map(flaw => {
+    advisory_of("A{flaw.fix}", flaw.library.name, "{flaw.fix}", published_hour: flaw.published)
   }))
 
   var history = List<Step>()

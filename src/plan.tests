@@ -1,21 +1,7 @@
 import random
 import ./events { Event, Program }
-import ./samples { hour, install_ssl, start_server, start_shell, version_of }
-
-fn advisory_of(name: Str, library: Str, fix: Str, due_hour: Int? = none) -> Advisory {
-  Advisory {
-    name,
-    published: hour(0),
-    library,
-    fixed_in: version_of(fix).value,
-    due: due_hour.map(count => hour(count)),
-  }
-}
-
-fn machine_after(events: [Event]) -> Machine {
-  var machine = Machine {}
-  for event in events { machine.apply(hour(0), event) }
-  machine
+import ./samples {
+  advisory_of, hour, install_ssl, machine_after, pick, start_server, start_shell, version_of,
 }
 
 fn installations(advisories: [Advisory], machine: Machine) -> List<Installation> {
@@ -136,8 +122,6 @@ test "a restart that's put first takes along just the installations that it wait
 const libraries: List<Text> = ["ssl", "xml", "zlib"]
 const versions: List<Text> = ["1", "2~rc1", "2", "2-0", "10", "1:1"]
 const services: List<Text> = ["mail", "ssl", "web"]
-
-fn pick(edit rng: random.Rng, choices: [Text]) -> Text { choices[rng.below(choices.size)] }
 
 fn start_using(pid: Pid, service: Str, used: [Text]) -> Event {
   :start(pid, Frozen.of(Program { name: service, libraries: used }), service)

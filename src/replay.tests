@@ -1,6 +1,6 @@
 import ./events { Event, Pid }
 import ./input
-import ./samples { hour, install_ssl, refusal, start_server, version_of }
+import ./samples { hour, install_ssl, refusal, ssl_advisory, start_server }
 
 pub fn records_of(events: [(Int, Event)]) -> List<Record> {
   List.filled_by(events.size, index => Record {
@@ -10,14 +10,10 @@ pub fn records_of(events: [(Int, Event)]) -> List<Record> {
   })
 }
 
-pub fn ssl_advisory() -> Advisory {
-  Advisory { name: "A", published: hour(10), library: "ssl", fixed_in: version_of("2").value }
-}
-
 // ssl 1 is installed at hour 0, the advisory is from hour 10, and its fix is installed at hour 12.
 pub fn replayed(processes: [(Int, Event)], until: Moment? = none) -> Replay {
   Replay(
-    [ssl_advisory()],
+    [ssl_advisory(published_hour: 10)],
     records_of([(0, install_ssl("1")), (12, install_ssl("2"))]),
     records_of(processes),
     until,

@@ -1,5 +1,5 @@
-import ./replay { Replay, holdouts, records_of, replayed, ssl_advisory }
-import ./samples { hour, install_ssl, start_server }
+import ./replay { Replay, holdouts, records_of, replayed }
+import ./samples { Release, hour, install_ssl, ssl_advisory, start_server }
 
 fn Replay.texts(self) -> List<Text> { @warnings.found.map(warning => warning.text) }
 
@@ -49,7 +49,6 @@ test "copies from before the package logs count as old, with one warning" {
 
 // Quarters of a second, over three seconds.
 type Tick = Int where 0 <= it < 12
-type Release = Int where 1 <= it <= 3
 
 // ssl 2 is the fix. Each log's times are rounded down to a number of ticks.
 fn replayed_in_ticks(
@@ -74,7 +73,7 @@ fn replayed_in_ticks(
     })
   }
 
-  Replay([ssl_advisory()], packages, processes, none)
+  Replay([ssl_advisory(published_hour: 10)], packages, processes, none)
 }
 
 test "a log in whole seconds gives the same holdouts as an exact one, or else a warning" (
@@ -103,8 +102,13 @@ test "leaving out the process records before a reboot changes no wait or result,
   packages = records_of([(0, install_ssl("{first_release}"))][..] + later)
   earlier = starts.sorted().filter(at => at <= reboot).map(at => (at * 2 - 1, start_server(at)))
   end = until.map(at => hour(at * 2))
-  whole = Replay([ssl_advisory()], packages, records_of(earlier + [(reboot * 2, :boot)]), end)
-  cut = Replay([ssl_advisory()], packages, records_of([(reboot * 2, :boot)]), end)
+  whole = Replay(
+    [ssl_advisory(published_hour: 10)],
+    packages,
+    records_of(earlier + [(reboot * 2, :boot)]),
+    end,
+  )
+  cut = Replay([ssl_advisory(published_hour: 10)], packages, records_of([(reboot * 2, :boot)]), end)
   expect (cut.audit.watches[0].restart_wait, cut.audit.watches[0].phase())
       == (whole.audit.watches[0].restart_wait, whole.audit.watches[0].phase())
     or cut.texts().any(text => text.contains("the process logs begin"))
@@ -139,7 +143,8 @@ test "each boot's first load of a removed library is warned of, and the last boo
     }
   }
 
-  replay = Replay([ssl_advisory()], records_of(packages), records_of(processes), none)
+  replay =
+    Replay([ssl_advisory(published_hour: 10)], records_of(packages), records_of(processes), none)
   expect replay.texts().map(text => "{text.cut(',').0}") == expected
   expect replay.warnings.found.any(warning => warning.leaves_doubt()) == is_in_doubt
 }

@@ -1,21 +1,12 @@
-import ./advisory { Advisory }
-import ./samples { hour, install_ssl, start_server, version_of }
+import ./samples { audit_after, install_ssl, ssl_advisory, start_server }
 
 // One event happens each hour from hour 0. The advisory is from hour 1, and ssl 2 fixes it.
-fn audited(events: [Event]) -> Audit {
-  var audit = Audit([
-    Advisory { name: "A", published: hour(1), library: "ssl", fixed_in: version_of("2").value },
-  ])
-  for at, event in events {
-    audit.advance(hour(at))
-    audit.apply(event)
-  }
-
-  audit
+fn hourly_audit(events: [Event]) -> Audit {
+  audit_after(ssl_advisory(published_hour: 1), List.filled_by(events.size, at => (at, events[at])))
 }
 
 test "a report has the waits, the history, the services and the holdouts" {
-  audit = audited([
+  audit = hourly_audit([
     install_ssl("1"),
     start_server(10, "web"),
     start_server(2, "mail"),
@@ -48,7 +39,7 @@ test "a report has the waits, the history, the services and the holdouts" {
 }
 
 test "a stopped service isn't called fixed while the old copy is on disk" {
-  report = advisory_report(audited([install_ssl("1"), start_server(1), :exit(1)]))
+  report = advisory_report(hourly_audit([install_ssl("1"), start_server(1), :exit(1)]))
   expect report.contains("A (ssl): fix not installed\n")
   expect report.contains("Wait for installation  1h so far\n")
   expect report.ends_with("server   0s                  would load the old copy again\n")
@@ -62,13 +53,13 @@ test "a service is never said to have been fixed at a time when the old copy was
     ([install_ssl("1"), install_ssl("2")], "05:00"),
   ]
   for (later, fixed_at) in cases {
-    report = advisory_report(audited(stopped_first[..] + later))
+    report = advisory_report(hourly_audit(stopped_first[..] + later))
     expect report.ends_with("fixed at 1970-01-01T{fixed_at}:00Z\n")
   }
 }
 
 test "copies are listed in the order of their processes' ids" {
-  report = copies_report(audited([start_server(10), start_server(9)]).machine)
+  report = copies_report(hourly_audit([start_server(10), start_server(9)]).machine)
   expect report.lines().last_items(4).filter_map(line => line.words().first())
     == ["9", "9", "10", "10"]
 }
