@@ -1,13 +1,16 @@
 # Patched but Still Running
 
-Installing a fixed library doesn't change the programs that already have the old one loaded. `holdouts` combines one machine's package and process logs, and rebuilds which copy every process held. For each advisory it reports the wait for installation, the further wait for a restart, and the processes that still hold the old copy.
+Installing a fixed library doesn't change the programs that already have the old one loaded. `holdouts` reads one machine's package and process logs, and works out which copy every process held. For each security advisory, it reports how long the fix waited to be installed, how long it then waited for a restart, and which processes still hold the old copy. Those processes are the holdouts.
+
+## Try it
+Run these commands from the top of the project:
 
     stet build -o tmp/holdouts
     cd example
     ../tmp/holdouts --advisories advisories.txt --programs programs.txt \
       --packages packages.log --processes processes.log
 
-That prints [example/report.txt](example/report.txt), which includes:
+The last one prints [example/report.txt](example/report.txt), and exits with 1 because two advisories aren't fixed. This is one of them:
 
     ADV-102 (libssl3): patched but still running
       Published              2026-03-02T09:00:00Z
@@ -30,13 +33,12 @@ That prints [example/report.txt](example/report.txt), which includes:
       400      web      nginx    2026-02-15T03:01:00Z  3.0.9-1
       1250     web      nginx    2026-03-04T07:00:00Z  3.0.9-1
 
-- The **wait for installation** is all the time since the advisory was published in which the copy on disk was old, so a rollback adds to it.
-- The **wait for a restart** is all the time in which the old copy was gone from the disk, but a process still held one. A service's wait counts just its own processes.
+The **wait for installation** is all the time since the advisory was published in which the copy on disk was old. The **wait for a restart** is all the time in which the old copy was gone from the disk, but a process still held one. A service's wait counts just its own processes.
 
-The report is as of the last record, or of `--at TIME`, which may be earlier or later. `--copies` adds every copy that each process held at that time.
+The report is as of the last record, or of an earlier or later time that you give with `--at TIME`. Add `--copies` to list every copy that each process held then.
 
-## The plan
-`--plan` prints what to install and restart, in order, in place of the report and as of the same time. For the example, that's:
+## See what's left to do
+Add `--plan` to print what to install and restart, in place of the report:
 
     Plan as of 2026-03-07T18:00:00Z: 2 steps, 1 late
 
@@ -50,41 +52,12 @@ The report is as of the last record, or of `--at TIME`, which may be earlier or 
       Advisories  ADV-103
       On disk     2.9.14-2
 
-- There's an **installation** for each library whose copy on disk is old. It's for the advisories' lines that find that copy old, and asks for the highest of their fixes.
-- There's a **restart** for each service that has a holdout, and it's for the lines that have one there. `Processes` lists the holdouts, which all have to end.
-- A service's libraries are all that `--copies` lists for any of its running processes, holdout or not, even as `none`. A restart's `After` lists those that have to be installed first, or it would load an old copy. Its `Missing` lists those that are logged as removed, since the service may not start again. Either line is left out if it's empty.
-- A restart is **due** at the earliest due time of its lines, and an installation at the earliest among its own lines and the restarts that wait for it. With no such time, a step is due `none`. It's late once the report's time is after its due time.
-- The earliest due time comes first, and `none` last. In a tie, installations come before restarts, and then steps go by name.
+The step that's due soonest comes first. A restart ends all the processes that it lists. It may also have an `After` line, for the libraries to install before it, and a `Missing` line, for those that have been removed and may stop the service from starting again.
 
-Every advisory counts, even one that's published after the report's time. An empty plan is just its heading. Warnings, refusals and exit codes are as without `--plan`, and `--copies` still adds its table.
+`--first SERVICE` prints the plan with that service's restart at the front. Only the installations in its `After` line stay ahead of it, since it would otherwise load an old copy again.
 
-The plan only knows of the libraries that a service's running processes have loaded, and not of one that only a helper that has since exited uses.
-
-### Putting one service first
-`--first SERVICE` prints the plan, with or without `--plan`, and moves that service's restart up to the front, even ahead of steps that are due sooner or are late. The steps that it passes keep their order, and all are numbered from 1 in the new order. Each reads as it did, and the heading and the exit code are the same.
-
-**If the restart has an `After` line, it isn't step 1.** Those installations move up with it, in their usual order, and it comes straight after them. Any earlier, it would load an old copy again.
-
-Spell SERVICE exactly as the report does, so one that was never named goes by its program's name. If the plan has no restart for it, the plan is in its usual order, and a warning says so. A library of that name is no match. Giving `--first` twice, or with no name, is refused with exit 2.
-
-## Exit codes and warnings
-| Code | Meaning |
-|-|-|
-| 0 | Every advisory is fixed, and no warning leaves doubt. |
-| 1 | An advisory isn't fixed. |
-| 2 | The input is bad, and there's no report. |
-| 3 | The report couldn't be written. |
-| 4 | Every advisory reads as fixed, but a warning leaves doubt. Codes 1, 2 and 3 come first. |
-
-Doubts about the inputs, such as a missing record or a misspelled library, are warnings on standard error, and never change the report. Every warning leaves doubt except these, which are still printed:
-- The two that say that an unknown version counts as old.
-- The one that says that the plan has no restart for `--first`'s service.
-- One about a process's start, fork, reload or exit, or about a fix that comes before the process logs begin, if a reboot is replayed after that record. A reboot after `--at` settles nothing.
-
-## Inputs
-Each file is lines of words, and a word that begins with `#` starts a comment. A TIME is RFC 3339, such as `2026-03-02T09:00:00Z` or `2026-03-02T10:00:00+01:00`. A library goes by its package's name, spelled the same in every file. To read a log that's in several files, repeat its option, oldest first.
-
-End every line, including the last. A last line with no line end is still read, but unless it's blank or only a comment, it gets a warning that the file may be cut short. A file that's cut at a line end, or in a blank line or one that's only a comment, can't be told from a whole one.
+## Give it your own logs
+Each file is lines of words, and a word that begins with `#` starts a comment. A TIME is written like `2026-03-02T09:00:00Z` or `2026-03-02T10:00:00+01:00`, and a DEADLINE like `7d` or `48h`. If a log is in several files, repeat its option, oldest first.
 
 | Option | Line | Meaning |
 |-|-|-|
@@ -98,67 +71,57 @@ End every line, including the last. A last line with no line end is still read, 
 | | `TIME exit PID` | It ends, and its children carry on. |
 | | `TIME reboot` | Every process ends. |
 
-A DEADLINE is digits and then `d` (24 hours) or `h`, as in `7d`. Any other fifth word is refused, and so is a due time past the year 9999. Deadlines change neither the ordinary report nor the exit code.
+- Call each library by its package's name, spelled the same in every file. If a package is renamed, use the new name in the advisories and the programs too.
+- Begin the package log with a line for each library that was already there, and a `remove` for any advisory's library that wasn't. Otherwise its version is unknown, and counts as old.
+- Begin the process log before the fixes were installed. Start it at a reboot, or with a `start` for each process that was running, at the time that it loaded its libraries.
+- Versions are ordered as Debian orders them. If a package's versions have an epoch, such as the `1:` in `1:1.2.13-1`, its advisory needs one too, or every copy counts as fixed.
+- A package log may be Debian's `dpkg.log`. Give all of its lines, and add the machine's time zone, as in `--zone Europe/Berlin`. Its names include the architecture, as in `libssl3:amd64`.
 
-Versions are ordered as Debian orders them, so `1.0~rc1` < `1.0` < `1.0-1` < `1.0a` < `1.10` < `1:0.1`. If a package's versions have an epoch, such as that `1:`, its advisory needs it too, or every copy counts as fixed. So a fix with no epoch gets a warning if the package logs give its library one above 0. If you mean epoch 0, write it, as in `0:1.2.13-1`.
+[NOTES.md](NOTES.md) has the finer rules for the inputs, the warnings and the plan.
 
-Begin the package log with a line for each library that was already there, and a `remove` for any advisory's library that wasn't. Otherwise its version is unknown and counts as old. Begin the process log before the fixes were installed: at a reboot, or with a `start` for each process that was already running, at the time that it loaded its libraries. A process that the logs never mention can't be reported. If the fix is a library's first package record, no warning says that the process logs begin after it. The exit code can then be 0, though a process from before both logs may hold the old copy.
+## Exit codes and warnings
+| Code | Meaning |
+|-|-|
+| 0 | Every advisory is fixed, and no warning leaves doubt. |
+| 1 | An advisory isn't fixed. |
+| 2 | The input is bad, and there's no report. |
+| 3 | The report couldn't be written. |
+| 4 | Every advisory reads as fixed, but a warning leaves doubt. Codes 1, 2 and 3 come first. |
 
-If a package is renamed, as `libssl3` was to `libssl3t64`, give the new name in the advisories and the programs too. The logs can't show a rename, so under the old name it's just removed, and a process that then loads it holds no copy.
-- **What's noticed.** A library that's logged as removed at the report's time gets one warning if a process that's running then has loaded it, before or after the removal, and with or without an advisory. It names the lowest such process id and leaves doubt, even if the library really is gone. If an advisory is about a removed library, the first start or reload that loads it in each boot gets a warning too.
-- **What isn't.** The two names are never linked. A process that's listed with the old name is no holdout of the new name's advisory, and adds nothing to its waits or to the plan for it. Once such processes have ended, or while none has started, nothing warns that their program has the old name. Nor does anything if the old name is never logged as removed, as when it stays installed as an empty package.
+Some signs of trouble in the inputs get a warning on standard error, such as records that are out of order, or an exit by a process that was never started. A warning leaves doubt if the trouble could be hiding a holdout.
 
-A package log may also be a `dpkg.log`. Give all of its lines, in one file or several. Only its `status` lines change what's on disk. A file with one of dpkg's `install`, `upgrade`, `remove`, `purge` or `disappear` lines and no `status` line is refused, whatever the other files have. One that has lost only some of its `status` lines isn't noticed. Its names include the architecture, as in `libssl3:amd64`.
+## What isn't noticed
+Not every missing record or misspelling gets a warning. Each of these can give exit 0 with no warning, while an old copy is still running:
+- A process is never mentioned in the logs, or a file is cut at the end of a line.
+- A library is spelled another way in just a package log or a reload.
+- A dpkg.log has only its `status` lines or has lost some of them, or one of several logs is an empty file.
+- A program's line is wrapped onto a second line, or an advisory's name begins with `#`, which makes it a comment.
+- The process logs end early, begin at the very time of the fix, or begin after a fix that's its library's first package record.
+- A record's time is mistyped far in the future, so that a reboot, say, seems to end every holdout.
+- A program is still listed with a renamed package's old name, and that name is never logged as removed.
 
-dpkg's times are local, so add the machine's zone, as in `--zone Europe/Berlin`. Any of its lines may have its time in RFC 3339 form instead, and means the same. So `TIME upgrade ssl 2 1`, with two versions, is dpkg's line, and puts nothing on disk by itself.
+The plan only knows of the libraries that a service's running processes have loaded. It misses one that's only used by a helper that has since exited.
 
-## What's proved, and what's tested
-These are proved for any records and advisories, once they've been read. They take the logs for the whole story, and can't show that nothing is missing from them.
+## What's proved
+These rules are proved for any records and advisories, once they've been read. The proofs take the logs for the whole story, and are about runs that finish without crashing.
 
-**Records and processes**
-- The logs are merged by time. In a tie, package changes come first and each log keeps its order. Each record up to the report's time is applied once, and no later one is.
-- A package change never changes a running process. Nor does anything that another process does, apart from a fork that reuses its id.
-- A forked child gets its parent's copies, program and service. A new program gets what's on disk, and a reload replaces just the copies that it names.
-- A process has loaded just the libraries that its start and its reloads name, or that its parent had at the fork, even if it got no copy of one.
-- After a start, a process is in the service that the start names, or else the one that was already named for it, or else goes by its program's name. A reload never changes its service.
-- An exit ends its process, and a reboot ends them all.
+- **The replay.** Each record up to the report's time is applied once, in order of time, and no later one is. In a tie, package changes come first.
+- **The copies.** A package change never changes a running process. A new program gets what's on disk, a forked child gets its parent's copies and service, and a reload replaces just the copies that it names. An exit ends its process, and a reboot ends them all.
+- **What counts as fixed.** A copy is old exactly when its version is unknown or comes before the fix. An advisory or a listed service is called "fixed" exactly when it has no holdout and the copy on disk isn't old. A service's "fixed at" is when that last became true.
+- **The report's rows.** There's one for each holdout, and for each service that ever held an old copy. A service's count of holdouts is exact, and an advisory's history has just the events that changed its result.
+- **The waits.** Each is exactly the time that's described above, so no time counts toward both.
+- **The plan.** Doing its steps in order leaves no old copy, no restart loads one, and no step can be left out. This assumes that an installation puts the named version on disk, and that a restart ends the listed processes and loads just the libraries that the service's running processes have loaded. Each step has the right version, processes, `After`, `Missing` and due time. The steps are in order of due time, except that `--first` moves up the restart and the installations that it waits for.
+- **The exit code.** Once the options are accepted, it follows the table above, going by which warnings are marked as leaving doubt. It's never 0 while a running process has loaded a library that's logged as removed.
+- **The warnings.** Those that the replay ends with are all printed, and so are those found about spellings, epochs, renames and cut files. These four kinds always leave doubt, and only a reboot that's replayed ends the doubt of any other.
 
-**What counts as fixed**
-- A copy is old exactly when its version is unknown or comes before the fix. So an upgrade never makes a fixed copy old.
-- An advisory's holdouts are exactly the running processes with an old copy, and each service's count is the number of those that are its own.
-- An advisory, or a listed service, gets the word "fixed" exactly when it has no holdout and the copy on disk isn't old. A service's "fixed at" is the time of the event that last made it so.
-- An advisory's history has just the events that changed its result, with their times.
-- A row is made for every holdout, and for every service that ever held an old copy.
+## What's only tested
+- Reading the files is only tested. That includes which lines are refused, that a bad line is never skipped, what a dpkg.log says was on disk, and joining a log's files.
+- The proofs use the program's own order of versions. That it's Debian's order is only tested.
+- Writing out the report, the plan and `--copies` is only tested. So are each step's `Advisories`, the spelling of its version, the order within its lists and the order of tied steps.
+- Tests alone show that `--first` passes your name to the plan, and that warnings and deadlines leave the report alone. They also show that `--plan` and `--first` change no exit code.
+- Apart from the rule about a removed library, when each warning is given is only tested. So are its words, and how the replay marks its doubt.
 
-**The waits**
-- They begin at zero, and only time adds to them. The wait for installation is all the time since publication with an old copy on disk. The wait for a restart is all the time with an old copy in a process and none on disk.
-- A service's wait is all the time in which the copy on disk wasn't old and one of its own processes held an old one. It lies between zero and its advisory's wait for a restart.
+The tests compare the whole report, the plan and the exit code with a slow model, on made-up machines. Others carry out the steps of made-up plans, and check made-up dpkg.logs line by line. Run `stet prove` for the proofs, and `stet test --scripts` for the tests. The tests of the whole command are in src/command/, with a file for each subject.
 
-**The plan**
-
-These assume that an installation puts the named version on disk, and that a restart ends the listed processes and loads just the libraries that the service's running processes have loaded.
-- Doing the steps in order leaves no old copy, on disk or in a process, and no restart loads one. Leaving out any one step would leave an old copy.
-- It's empty exactly when every advisory reads as fixed. No library or service has two steps.
-- An installation asks for the highest fix of its lines. A restart lists just its service's holdouts. Of the service's libraries, `After` has just those that are old on disk, and `Missing` just those that are removed.
-- Each step is due as described above, and is late once that time has passed, by the time since then. Without `--first`, the steps are in order of due time, with `none` last.
-- With `--first`, the plan has the same steps, and the rules above still hold. The installations in the restart's `After` come first, then the restart, and then the other steps. Both groups keep their usual order. If the service has no restart, nothing moves.
-
-**The exit code,** once the options are accepted
-- It's 2, with no report, if a file can't be read, a line or a dpkg.log is refused, or there are no advisories. The only other causes of a 2 are process logs with no records, and a fork or a reload by a process that isn't running.
-- Otherwise it's 3 if writing the report fails, and 1 if any advisory has an old copy left, on disk or in a process. If none has, it's 4 if a warning that's marked as leaving doubt was printed, and 0 if none was.
-- It's never 0 while a running process has loaded a library that's logged as removed, as of the report's time.
-- The warnings that the replay ends with are all printed, and so are those found about spellings, epochs, renames and cut files. Those four kinds always leave doubt.
-- Only a reboot, up to the report's time, ends a warning's doubt. It does so for just the earlier warnings that are marked as lasting until a reboot.
-
-The proofs stop here, and the rest is only tested:
-- **Reading:** turning lines into records, advisories, due times and each program's libraries, working out from a dpkg.log what was on disk and when, and joining a log's files. Also which lines and logs are refused, and that a bad line is never skipped.
-- **The order of versions.** The proofs use the program's own order. That it's Debian's is only tested.
-- **Printing:** writing out times, waits and counts, the other cells of the rows, each advisory's heading, and putting the rows together into the report. Also `--copies`.
-- **The plan's details:** each step's `Advisories`, the spelling of its version, that its lists are sorted and have no repeats, the order of tied steps where neither waits for the other, and printing the steps and their heading.
-- **The plan's options:** that `--first` hands the name you gave to the plan, that neither it nor `--plan` changes the exit code, and that deadlines leave the report alone.
-- **The warnings:** when each is given, apart from the rule above about a removed library, what it says, how the replay marks it, and that it leaves the report alone.
-- **That the command finishes.** The proofs are about runs that don't crash. Indexes and counts are checked at run time, and so is that the replay's clock never goes backward.
-
-The tests compare the whole report, the whole plan and the exit code with a slow model. Its made-up logs cover two libraries, are unsorted, split over files and full of ties, and are run with and without `--at`, and with each service put first. It also makes up patched machines, where doubt alone decides between 0 and 4. Another test replays the steps of made-up machines' plans, whole, with each one left out and with each service put first. Made-up dpkg.logs, with jobs that fail and removals that have no line of their own, are checked after each line, split at each line, and read with their times in either form. That naming a library again changes nothing is tested on the slow model's machines.
-
-The logs are held in memory. A million records against 100 advisories took about 6 seconds and 170 MB. Each record visits every advisory, so against 3,000 they took about two minutes. `--plan` and `--first` take about as long as the report.
+## Size and speed
+It's meant for hundreds of advisories, and not a distribution's whole list. The logs are held in memory. A million records took about 6 seconds and 170 MB against 100 advisories, and about two minutes against 3,000. The plan takes about as long as the report.
