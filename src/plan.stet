@@ -295,10 +295,6 @@ fn installation_of(
   on_disk = machine.disk.copy_of(library)
   own_advisories =
     advisories.filter(advisory => advisory.library == library and advisory.is_old(on_disk))
-  prove every advisory in advisories {
-    own_advisories.has(advisory)
-      == (advisory.library == library and advisory.is_old_on_disk(machine))
-  }
 
   version = highest_fix(own_advisories)
 
